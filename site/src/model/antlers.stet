@@ -114,6 +114,7 @@ pub fn Antlers.tips(self) -> List<Int> {
 // Whether the way from a branch down to the skull passes through `ancestor`, or starts there.
 pub spec fn descends(antlers: Antlers, index: Int, ancestor: Int) -> Bool {
   decreases max(index, 0)
+  claim if result { ancestor <= index }
 
   branch = antlers.branches.get(index) else return false
   if index == ancestor { return true }
