@@ -69,6 +69,7 @@ fn carry_down(edit loads: List<Load>, antlers: Antlers, seat: Seat) {
   tip = seat.tip else return
   var next: Int? = tip
   while next is some(here) {
+    decreases (next else -1) + 1
     invariant loads.size == antlers.branches.size
     invariant if next is some(upcoming) { 0 <= upcoming < loads.size }
     invariant every index, load in loads {

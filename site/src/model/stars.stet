@@ -19,11 +19,13 @@ pub fn Star.can_reach(self, point: Point) -> Bool {
 
 // `perch` is the nearest of `tips` that's within reach, or none if the star can reach none of them.
 pub spec fn is_perch(antlers: Antlers, tips: [Int], star: Star, perch: Int?) -> Bool {
+  if tips.any(tip => not (0 <= tip < antlers.branches.size)) { return false }
   match perch {
     none => tips.all(tip => not star.can_reach(antlers.branches[tip].end))
     some(chosen) => {
+      if not tips.has(chosen) { return false }
       point = antlers.branches[chosen].end
-      tips.has(chosen) and star.can_reach(point) and tips.all(tip => {
+      star.can_reach(point) and tips.all(tip => {
         other = antlers.branches[tip].end
         not star.can_reach(other)
           or star.place.distance_squared(point) <= star.place.distance_squared(other)
