@@ -1,0 +1,37 @@
+// The canvas, which is painted again whenever what it shows or its size changes.
+import browser
+import ../drawing/picture
+import ../drawing/vector { Vector }
+
+// A denser canvas costs more than it's worth.
+const max_density = 2.0
+
+var size = Vector {}
+
+fn follow_size(canvas: HTMLCanvasElement) {
+  ResizeObserver(_ => @size = Vector { x: F64(canvas.client_width), y: F64(canvas.client_height) })
+    .observe(canvas)
+}
+
+task repaint {
+  run while @size.x > 0.0 and @size.y > 0.0
+  restart on @size
+
+  canvas = document.element("canvas#night")
+  density = min(window.device_pixel_ratio, max_density)
+  pixels = @size * density
+  (width, height) = (pixels.x.round().to_int_clamped(), pixels.y.round().to_int_clamped())
+  if canvas.width != width { canvas.width = width }
+  if canvas.height != height { canvas.height = height }
+  pen = canvas.get_context("2d") else return
+  picture.paint(pen, @size, density)
+}
+
+pub view Night() {
+  <canvas
+    id="night"
+    role="img"
+    aria-label="A stag at dusk"
+    on.mount={follow_size(element)}
+  ></canvas>
+}
