@@ -1,22 +1,45 @@
-// Paints the whole picture, from the back to the front.
+// Paints a scene, from the back to the front.
 import browser
+import ./bones
 import ./brush { Pen }
 import ./camera { Camera }
+import ./lights
+import ./scene { Scene }
 import ./scenery
 import ./stag
 import ./vector { Vector }
 
 // `size` is the canvas's size on the page, and `density` is how many of its pixels make one there.
-pub fn paint(pen: Pen, size: Vector, density: F64) {
-  aim(pen, Camera {}, size, density)
-  scenery.paint_sky(pen, 0.0)
+pub fn paint(pen: Pen, scene: Scene, size: Vector, density: F64) {
+  aim(pen, scene.camera, size, density)
+  scenery.paint_sky(pen, scene.sunk)
   scenery.paint_land(pen)
+  lights.paint_guides(pen, scene)
   stag.paint(pen)
+  bones.paint(pen, scene.bones)
   scenery.paint_grass(pen)
+  for light in scene.lights { lights.paint(pen, light) }
+
+  // Text is drawn in pixels, since a font that's a fraction of a unit high comes out blurred.
+  pen.set_transform(density, 0, 0, density, 0, 0)
+  paint_weights(pen, scene, size)
 }
 
 fn aim(pen: Pen, camera: Camera, size: Vector, density: F64) {
   origin = camera.to_canvas(Vector {}, size) * density
   scale = camera.scale(size) * density
   pen.set_transform(scale, 0, 0, scale, origin.x, origin.y)
+}
+
+// Each star's weight is written on it.
+fn paint_weights(pen: Pen, scene: Scene, size: Vector) {
+  pen.text_align = :center
+  pen.text_baseline = :middle
+  pen.fill_style = "#2a1c3c"
+  for light in scene.lights {
+    height = 1.5 * lights.radius_of(light.weight) * scene.camera.scale(size)
+    place = scene.camera.to_canvas(light.place, size)
+    pen.font = "bold {height.to_fixed(1)}px system-ui, sans-serif"
+    pen.fill_text("{light.weight}", place.x, place.y + height * 0.06)
+  }
 }

@@ -6,7 +6,7 @@ import ./rules { Rule }
 import ./stars { Star }
 
 // The buds lean outward by this many degrees.
-const bud_lean = 30
+const bud_lean = 50
 
 // A line of the accounts: in this round, this rule put so much bone into this branch. The buds
 // come in round 0, from no rule.

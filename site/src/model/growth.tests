@@ -14,32 +14,32 @@ fn right_side(growth: Growth) -> List<(Int, Int)> {
 
 test "each move grows what it says" {
   (move, expected) = each(
-    ("extend", [(30, 4)].list()),
-    ("bend_in 20", [(10, 4)].list()),
-    ("bend_out 20", [(50, 4)].list()),
-    ("bend_up 45", [(0, 4)].list()),
-    ("fork 20", [(10, 3), (50, 3)].list()),
-    ("tine_in 20", [(30, 4), (10, 2)].list()),
-    ("tine_out 20", [(30, 4), (50, 2)].list()),
+    ("extend", [(50, 4)].list()),
+    ("bend_in 20", [(30, 4)].list()),
+    ("bend_out 20", [(70, 4)].list()),
+    ("bend_up 60", [(0, 4)].list()),
+    ("fork 20", [(30, 3), (70, 3)].list()),
+    ("tine_in 20", [(50, 4), (30, 2)].list()),
+    ("tine_out 20", [(50, 4), (70, 2)].list()),
   )
-  growth = grown("if above 1 then rest, if thinner 4 then thicken, {move}", 100)
-  expect right_side(growth) == [(30, 4)].list() + expected
+  growth = grown("if thinner 4 then thicken, {move}", if expected.size == 1 { 16 } else { 20 })
+  expect right_side(growth) == [(50, 4)].list() + expected
 }
 
 test "each test stops a straight antler where it should" {
-  // The right antler's branches end at (90, 87), (140, 174), (190, 261), (240, 348) and so on.
+  // The right antler's branches end at (117, 64), (194, 128), (271, 192), (348, 256) and so on.
   (text, hands) = each(
     ("if longer 3 then rest, extend", 3),
-    ("if above 3 then rest, extend", 4),
-    ("if below 4 then extend", 5),
-    ("if wider 2 then rest, extend", 4),
-    ("if leaning 50 then rest, bend_out 10", 3),
+    ("if above 3 then rest, extend", 5),
+    ("if below 4 then extend", 7),
+    ("if wider 2 then rest, extend", 3),
+    ("if leaning 70 then rest, bend_out 10", 3),
     ("if left then rest, if below 1 then extend", 2),
     ("if right then rest, if below 1 then extend", 1),
     ("if perch then rest, if below 9 then extend", 5),
     ("if loose 4 then rest, extend", 3),
   )
-  expect right_side(grown(text, 100, stars: [star_at(300, 600)])).size == hands
+  expect right_side(grown(text, 100, stars: [star_at(500, 500)])).size == hands
 }
 
 test "tests of forks tell a beam from its tines" {
@@ -51,7 +51,7 @@ test "tests of forks tell a beam from its tines" {
       100,
     )
   ).map(it => it.0)
-  expect headings == [30, 10, 50, 9, 52]
+  expect headings == [50, 30, 70, 29, 72]
 }
 
 test "length starts again on both sides of a fork, but only the tine counts it" {
@@ -60,13 +60,13 @@ test "length starts again on both sides of a fork, but only the tine counts it" 
 }
 
 test "tips seek the nearest loose star, and stop once there's none" {
-  growth = grown("if perch then rest, seek 60", 100, stars: [star_at(-90, 450), star_at(690, 87)])
-  expect right_side(growth)[1] == (-26, 1)
+  growth = grown("if perch then rest, seek 60", 100, stars: [star_at(217, 464), star_at(717, 64)])
+  expect right_side(growth)[1] == (14, 1)
   expect growth.antlers.bone_left > 0
 }
 
 test "a tip that can't thicken any more follows the next rule" {
-  expect right_side(grown("thicken, extend", 32)) == [(30, 8), (30, 8)]
+  expect right_side(grown("thicken, extend", 32)) == [(50, 8), (50, 8)]
 }
 
 test "growth stops at the last unit of bone, even halfway through a fork" {

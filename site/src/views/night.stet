@@ -1,12 +1,16 @@
 // The canvas, which is painted again whenever what it shows or its size changes.
 import browser
 import ../drawing/picture
+import ../drawing/staging
 import ../drawing/vector { Vector }
+import ../game
 
 // A denser canvas costs more than it's worth.
 const max_density = 2.0
 
 var size = Vector {}
+
+live scene = staging.waiting(game.trial)
 
 fn follow_size(canvas: HTMLCanvasElement) {
   ResizeObserver(_ => @size = Vector { x: F64(canvas.client_width), y: F64(canvas.client_height) })
@@ -15,7 +19,7 @@ fn follow_size(canvas: HTMLCanvasElement) {
 
 task repaint {
   run while @size.x > 0.0 and @size.y > 0.0
-  restart on @size
+  restart on @size, @scene
 
   canvas = document.element("canvas#night")
   density = min(window.device_pixel_ratio, max_density)
@@ -24,7 +28,7 @@ task repaint {
   if canvas.width != width { canvas.width = width }
   if canvas.height != height { canvas.height = height }
   pen = canvas.get_context("2d") else return
-  picture.paint(pen, @size, density)
+  picture.paint(pen, @scene, @size, density)
 }
 
 pub view Night() {

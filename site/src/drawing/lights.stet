@@ -1,0 +1,66 @@
+// Paints the heavy stars, their reach and the lines of their constellation.
+import browser
+import math { pi }
+import ../model/geometry { hand }
+import ../model/stars
+import ./brush { Color, Pen, disc, glow, rgb }
+import ./scene { Light, Scene }
+import ./vector { Vector }
+
+const starlight = rgb(255, 220, 140)
+const cold_light = rgb(160, 186, 255)
+
+pub fn radius_of(weight: Int) -> F64 { 0.2 + 0.09 * F64(weight).sqrt() }
+
+fn color_of(light: Light) -> Color {
+  if light.reach == :loose { cold_light } else { starlight }
+}
+
+// These go behind the antlers.
+pub fn paint_guides(pen: Pen, scene: Scene) {
+  pen.line_width = 0.04
+  pen.stroke_style = "rgb(200 214 255 / 0.4)"
+  for line in scene.figure {
+    pen.begin_path()
+    for star in line {
+      pen.line_to(scene.lights[star].place.x, scene.lights[star].place.y)
+    }
+
+    pen.stroke()
+  }
+
+  for light in scene.lights {
+    if light.reach is not none { paint_reach(pen, light) }
+  }
+}
+
+fn paint_reach(pen: Pen, light: Light) {
+  pen.begin_path()
+  pen.arc(light.place.x, light.place.y, F64(stars.reach) / F64(hand), 0, pi)
+  pen.fill_style = color_of(light).css(opacity: 0.075)
+  pen.fill()
+  pen.stroke_style = color_of(light).css(opacity: 0.5)
+  pen.set_line_dash(if light.reach == :loose { [0.16, 0.16] } else { [1.0, 0.0] })
+  pen.stroke()
+  pen.set_line_dash([1.0, 0.0])
+}
+
+pub fn paint(pen: Pen, light: Light) {
+  radius = radius_of(light.weight)
+  glow(pen, light.place, radius * 4.5, color_of(light), 0.6)
+  pen.fill_style = color_of(light).toward(rgb(255, 255, 255), 0.55).css()
+  sparkle(pen, light.place, radius * 2.5)
+  disc(pen, light.place, radius)
+}
+
+// A star with four thin points.
+fn sparkle(pen: Pen, center: Vector, radius: F64) {
+  pen.begin_path()
+  pen.move_to(center.x + radius, center.y)
+  for quarter in 1..=4 {
+    point = center + Vector { x: radius }.rotated(F64(quarter) * pi / 2.0)
+    pen.quadratic_curve_to(center.x, center.y, point.x, point.y)
+  }
+
+  pen.fill()
+}

@@ -1,0 +1,23 @@
+import ./geometry { Point }
+import ./notation
+import ./stars { Star }
+
+// Two straight antlers of girth 2, each three hands long, with their tips at (±271, 192). Each is
+// bent at the skull by 2.31 stone-hands for every stone on its tip, and can bear 12. A third star
+// is out of reach.
+pub fn spikes(left_weight: u8, right_weight: u8) -> Trial {
+  stars: List<Star> = [
+    Star { name: "Left", place: Point { x: -300, y: 300 }, weight: left_weight },
+    Star { name: "Right", place: Point { x: 300, y: 300 }, weight: right_weight },
+    Star { name: "High", place: Point { x: 0, y: 900 }, weight: 1 },
+  ]
+  autumn = Autumn { constellation: "The Test", tale: "", ration: 20, stars, figure: [[0, 2, 1]] }
+  Trial(autumn, notation.read("if thinner 2 then thicken, if longer 3 then rest, extend") else [])
+}
+
+test "a trial grows antlers and settles the sky on them" {
+  trial = spikes(5, 6)
+  expect trial.bone_used() == 12 and not trial.is_held()
+  expect trial.strain(0, 0) == 97 and trial.strain(0, 1) == 116
+  expect trial.crack_count() == 1 and trial.last_stage().held_count() == 1
+}
