@@ -1,5 +1,46 @@
 @import "stet/look";
 
-@palette { color: #f0b866; gray: cool }
+@palette { color: #f3c877; gray: cool }
 
-#night { display: block; width: 100%; height: 100dvh }
+:root {
+  --font-heading: "Iowan Old Style", "Palatino Linotype", Palatino, Georgia, "Liberation Serif", serif;
+  --night: #0c0f26;
+  --raised: #161a3a;
+  --line: #292d58;
+  --dim: #a5aad2;
+  --gold: #f3c877;
+  --frost: #a9c0ff;
+  --ember: #ff8a7a;
+  color-scheme: dark;
+}
+
+.page {
+  display: grid;
+  grid-template: "header header" auto "editor stage" minmax(0, 1fr) / 29rem minmax(0, 1fr);
+  height: 100dvh;
+  background: var(--night);
+  --background: var(--night);
+  --popover: var(--raised);
+  --card: var(--raised);
+  --secondary: #262b57;
+  --muted: #262b57;
+  --accent: #262b57;
+  --muted-foreground: var(--dim);
+  --border: var(--line);
+}
+
+.page > header {
+  grid-area: header;
+  display: flex;
+  flex-wrap: wrap;
+  align-items: center;
+  gap: 0.25rem 1rem;
+  padding: 0.5rem 1rem;
+  border-bottom: 1px solid var(--line);
+}
+
+h1 { margin: 0; color: var(--gold); font-size: 1.45rem; font-weight: 400; letter-spacing: 0.01em }
+
+.stage { grid-area: stage; display: grid; grid-template: minmax(0, 1fr) auto / minmax(0, 1fr) }
+
+#night { display: block; width: 100%; height: 100% }

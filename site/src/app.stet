@@ -1,5 +1,10 @@
+import ./views/editor { Editor }
 import ./views/night { Night }
 
 view Page() {
-  <main class="dark"><Night/></main>
+  <div class="page dark">
+    <header><h1>"Antlers to Hold the Sky"</h1></header>
+    <main class="stage"><Night/></main>
+    <Editor/>
+  </div>
 }

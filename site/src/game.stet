@@ -1,11 +1,15 @@
 // The player's rules, and the trial that follows from them.
+import extra/sortable
 import ./model/autumns { autumns }
-import ./model/notation
+import ./model/patterns
+import ./model/revising { Revision }
 import ./model/rules { Rule }
 import ./model/trial { Trial }
 
-pub var rules: List<Rule> = notation.read(
-  "if perch then rest, if beam and thinner 2 then thicken, if beam and longer 2 then tine_in 40, if beam then bend_in 6, seek 10"
-) else []
+pub var rules: List<Rule> = patterns.red_deer.rules
 
 pub live trial = Trial(autumns[0], @rules)
+
+pub fn revise(revision: Revision) { revising.revise(edit @rules, revision) }
+
+pub fn reorder(move: sortable.Move<Int>) { move.apply(edit @rules, rule => rule.id) }

@@ -39,17 +39,17 @@ pub table Test | label: Str                 | scale: Scale {
 }
 
 // What a rule can tell a tip to do.
-pub table Move | label: Str                 | scale: Scale {
-  extend       | "extend"                   | no_number
-  fork         | "fork in two"              | spreads
-  tine_in      | "fork off an inner tine"   | spreads
-  tine_out     | "fork off an outer tine"   | spreads
-  bend_in      | "bend inward"              | turns
-  bend_out     | "bend outward"             | turns
-  bend_up      | "bend upward"              | turns
-  seek         | "bend toward a loose star" | turns
-  thicken      | "thicken"                  | no_number
-  rest         | "rest"                     | no_number
+pub table Move | label: Str               | scale: Scale {
+  extend       | "extend"                 | no_number
+  fork         | "fork in two"            | spreads
+  tine_in      | "fork off an inner tine" | spreads
+  tine_out     | "fork off an outer tine" | spreads
+  bend_in      | "bend inward"            | turns
+  bend_out     | "bend outward"           | turns
+  bend_up      | "bend upward"            | turns
+  seek         | "bend to a loose star"   | turns
+  thicken      | "thicken"                | no_number
+  rest         | "rest"                   | no_number
 }
 
 pub data Condition { test: Test, amount: Int } where test.scale.has(amount)

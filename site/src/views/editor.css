@@ -1,0 +1,30 @@
+.editor {
+  grid-area: editor;
+  display: grid;
+  grid-template: auto minmax(0, 1fr) auto / minmax(0, 1fr);
+  border-inline-end: 1px solid var(--line);
+}
+
+.tally { display: grid; grid-template-columns: 1fr 1fr; gap: 1.5rem; margin: 0; padding: 0.8rem 1rem }
+.tally > div { display: flex; flex-wrap: wrap; justify-content: space-between; align-items: baseline; gap: 0.3rem; --fill: var(--gold) }
+.tally > .short { --fill: var(--frost) }
+.tally dt { color: var(--dim); font-size: 0.8rem }
+.tally dd { margin: 0; color: var(--fill); font-weight: 600; font-variant-numeric: tabular-nums }
+.gauge { flex: 1 0 100%; height: 5px; border-radius: 3px; background: var(--line); overflow: hidden }
+.gauge i { display: block; height: 100%; background: var(--fill); transition: width 0.15s }
+
+.rules { position: relative; padding: 0 1rem 0.75rem; overflow-y: auto; outline: none; scrollbar-width: thin }
+.rules > p { margin: 0 0 0.5rem; font-size: 0.8rem }
+.rules :global(ul) { display: grid; grid-template-columns: minmax(0, 1fr); gap: 0.4rem }
+
+.rules :global(li) {
+  padding: 0.15rem 0.3rem 0.45rem 0.1rem;
+  gap: 0;
+  border: 1px solid var(--line);
+  border-radius: 10px;
+  background: var(--raised);
+}
+
+.rules :global(li:is(:hover, :focus-within)) { border-color: #5a5f9a }
+
+footer { display: flex; flex-wrap: wrap; gap: 0.4rem; padding: 0.6rem 1rem; border-top: 1px solid var(--line) }

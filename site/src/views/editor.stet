@@ -1,0 +1,64 @@
+// The panel in which the rules are written.
+import icons { Icon }
+import extra/sortable { Sortable }
+import ../game
+import ../model/rules { Rule, max_rules }
+import ./rule_card { RuleCard }
+
+fn number_of(rule: Rule) -> Int { (game.rules.find_where(it => it.id == rule.id) else 0) + 1 }
+
+pub view Editor() {
+  <aside class="editor" aria-label="Growth rules">
+    <Tally/>
+    <div class="rules" tabindex="-1">
+      <p class="muted">"In each round, every tip follows the first rule that fits it."</p>
+      <Sortable
+        items={game.rules}
+        id={rule => rule.id}
+        name={rule => rule.action.move.label}
+        label="Rules"
+        by_handle_only
+        on.move={game.reorder(value)}
+      >
+        view row(rule) { <RuleCard rule={rule} number={number_of(rule)}/> }
+      </Sortable>
+      if game.rules.is_empty() {
+        <p class="empty">"With no rules, the stag grows only two buds."</p>
+      }
+    </div>
+    <footer>
+      <button
+        class="small"
+        disabled={game.rules.size >= max_rules}
+        on.click={game.revise(:add_rule)}
+      >
+        <Icon name={icons.plus}/>
+        "Add a rule"
+      </button>
+    </footer>
+  </aside>
+}
+
+view Tally() {
+  live used = game.trial.bone_used()
+  live ration = game.trial.autumn.ration
+  live reached = game.trial.stages[0].held_count()
+  live star_count = game.trial.autumn.stars.size
+
+  <dl class="tally">
+    <div class.short={@used == @ration}>
+      <dt>
+        if @used == @ration { "Bone has run out" } else { "Bone used" }
+      </dt>
+      <dd>"{@used} of {@ration}"</dd>
+      <dd class="gauge" aria-hidden="true"><i style.width="{100 * @used / @ration}%"></i></dd>
+    </div>
+    <div class.short={@reached < @star_count}>
+      <dt>"Stars within reach"</dt>
+      <dd>"{@reached} of {@star_count}"</dd>
+      <dd class="gauge" aria-hidden="true">
+        <i style.width="{100 * @reached / @star_count}%"></i>
+      </dd>
+    </div>
+  </dl>
+}
