@@ -29,3 +29,8 @@ pub fn Trial.is_held(self) -> Bool { @last_stage().held_count() == @autumn.stars
 pub fn Trial.strain(self, stage: Int, branch: Int) -> Int {
   loads.strain(@branches()[branch], @stages[stage].loads[branch])
 }
+
+// The branch that breaks at the end of a stage, which mustn't be the last.
+pub fn Trial.crack(self, stage: Int) -> Int {
+  @stages[stage].crack else panic("nothing breaks in the last stage")
+}

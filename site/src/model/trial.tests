@@ -21,3 +21,17 @@ test "a trial grows antlers and settles the sky on them" {
   expect trial.strain(0, 0) == 97 and trial.strain(0, 1) == 116
   expect trial.crack_count() == 1 and trial.last_stage().held_count() == 1
 }
+
+// Each antler is a stem of girth 2 that forks into two thin tines. On the right, the stem ends at
+// (117, 64), and the tines at (216, 78) and (148, 159). A star of 4 stones is nearer the first,
+// which it bends by 3.96 stone-hands. That's too much, but the second is only bent by 1.24.
+pub fn forked_trial() -> Trial {
+  star = Star { name: "Lone", place: Point { x: 300, y: 160 }, weight: 4 }
+  autumn = Autumn { ..spikes(1, 1).autumn, ration: 8, stars: [star], figure: [] }
+  Trial(autumn, notation.read("if thinner 2 then thicken, fork 32") else [])
+}
+
+test "the sky is held if every star has a tip at the end, even after a crack" {
+  trial = forked_trial()
+  expect trial.crack_count() == 1 and trial.is_held()
+}

@@ -1,0 +1,123 @@
+// The words that go with each event of a replay.
+import ../model/trial { Trial }
+import ./timeline { Event }
+
+pub data Caption { title: Text, text: Text }
+
+pub fn caption(trial: Trial, event: Event) -> Caption {
+  match event {
+    :growing => Caption { title: "The antlers grow", text: tell_growth(trial) }
+    :sinking => Caption { title: "The sky sinks", text: tell_sinking(trial) }
+    :bearing => Caption { title: "The weight comes down", text: tell_weight(trial) }
+    :cracking(stage) => Caption { title: crack_title(trial, stage), text: tell_crack(trial, stage) }
+    :falling(stage) => Caption { title: crack_title(trial, stage), text: tell_fall(trial, stage) }
+    :ending => Caption { title: verdict(trial), text: tell_ending(trial) }
+  }
+}
+
+fn tell_growth(trial: Trial) -> Text {
+  if trial.bone_used() == trial.autumn.ration {
+    "They stop when all {trial.autumn.ration} units of bone have run out."
+  } else {
+    "They use {trial.bone_used()} of {trial.autumn.ration} units of bone, and then every tip rests."
+  }
+}
+
+fn tell_sinking(trial: Trial) -> Text {
+  missed = missed_stars(trial)
+  if missed.is_empty() { return "Every star comes to rest on a tip." }
+  "No tip is within reach of {listed(missed)}."
+}
+
+fn missed_stars(trial: Trial) -> List<Text> {
+  trial.stages[0].seats.filter(seat => seat.tip is none).map(seat => seat.star.name)
+}
+
+fn tell_weight(trial: Trial) -> Text {
+  var on_skull = 0
+  for index, branch in trial.branches() {
+    if branch.parent is none { on_skull += trial.stages[0].loads[index].weight }
+  }
+
+  "The branches carry {on_skull.with_noun("stone", "stones")} down to the skull."
+}
+
+fn crack_title(trial: Trial, stage: Int) -> Text {
+  if stage == 0 { "The first crack" } else { "Crack {stage + 1} of {trial.crack_count()}" }
+}
+
+fn tell_crack(trial: Trial, stage: Int) -> Text {
+  broken = trial.crack(stage)
+  "The {place_of(trial, broken)} is bent to {trial.strain(stage, broken)}% of what it can bear."
+}
+
+// Such as "left beam, 3 hands from the skull,".
+fn place_of(trial: Trial, index: Int) -> Text {
+  shoot = trial.branches()[index].shoot
+  part = if shoot.course == :beam { "beam" } else { "antler’s {shoot.course.name} tine" }
+  var hands = 0, next = trial.branches()[index].parent
+  while next is some(parent) {
+    hands += 1
+    next = trial.branches()[parent].parent
+  }
+
+  distance = if hands == 0 { "at" } else { "{hands.with_noun("hand", "hands")} from" }
+  "{shoot.side.name} {part}, {distance} the skull,"
+}
+
+fn tell_fall(trial: Trial, stage: Int) -> Text {
+  (before, after) = (trial.stages[stage], trial.stages[stage + 1])
+  lost = before.standing.count(stands => stands) - after.standing.count(stands => stands)
+  var slipped = List<Text>(), fallen = List<Text>()
+  for index, seat in after.seats {
+    if seat.tip == before.seats[index].tip { continue }
+    if seat.tip is none { fallen.push(seat.star.name) } else { slipped.push(seat.star.name) }
+  }
+
+  "{lost.with_noun("hand of antler breaks", "hands of antler break")} away."
+    + sentence(slipped, "slips to another tip", "slip to other tips")
+    + sentence(fallen, "falls", "fall")
+}
+
+fn verdict(trial: Trial) -> Text {
+  fate = if trial.is_held() {
+    "is held"
+  } else if trial.last_stage().held_count() == 0 {
+    "has fallen"
+  } else {
+    "is broken"
+  }
+
+  "{trial.autumn.constellation} {fate}"
+}
+
+fn tell_ending(trial: Trial) -> Text {
+  star_count = trial.autumn.stars.size
+  if trial.is_held() {
+    return "All {star_count} stars rest on {trial.bone_used()} units of bone."
+  }
+
+  fallen = star_count - trial.last_stage().held_count()
+  "{fallen} of {star_count} stars fell. {advice(trial)}"
+}
+
+fn advice(trial: Trial) -> Text {
+  if trial.crack_count() > 0 {
+    "The {place_of(trial, trial.crack(0))} gave way first. Try more girth there."
+  } else if trial.bone_used() == trial.autumn.ration {
+    "The bone ran out with stars still loose. Try fewer forks, or less girth."
+  } else {
+    "Nothing broke, and there’s bone to spare. Try growing more tips toward the loose stars."
+  }
+}
+
+fn sentence(names: [Text], one_does: Str, many_do: Str) -> Text {
+  if names.is_empty() { return "" }
+  " {listed(names)} {if names.size == 1 { one_does } else { many_do }}."
+}
+
+// Such as "Ember, Rowan and Haw".
+fn listed(names: [Text]) -> Text {
+  if names.size < 2 { return names.join("") }
+  "{names[..names.size - 1].join(", ")} and {names[names.size - 1]}"
+}

@@ -1,0 +1,38 @@
+import ../model/trial { forked_trial, spikes }
+
+fn told(trial: Trial, event: Event) -> Text {
+  words = caption(trial, event)
+  "{words.title}: {words.text}"
+}
+
+test "a collapse is told from growth to verdict" {
+  trial = spikes(5, 6)
+  expect told(trial, :growing)
+    == "The antlers grow: They use 12 of 20 units of bone, and then every tip rests."
+  expect told(trial, :sinking) == "The sky sinks: No tip is within reach of High."
+  expect told(trial, :bearing)
+    == "The weight comes down: The branches carry 11 stones down to the skull."
+  expect told(trial, :cracking(0))
+    == "The first crack: The right beam, at the skull, is bent to 116% of what it can bear."
+  expect told(trial, :falling(0)) == "The first crack: 3 hands of antler break away. Right falls."
+  expect told(trial, :ending)
+    == "The Test is broken: 2 of 3 stars fell. "
+      + "The right beam, at the skull, gave way first. Try more girth there."
+}
+
+test "later cracks are counted" {
+  expect caption(spikes(9, 6), :cracking(1)).title == "Crack 2 of 2"
+  expect caption(spikes(9, 6), :ending).title == "The Test has fallen"
+}
+
+test "a star that slips to another tip is still held" {
+  trial = forked_trial()
+  expect caption(trial, :growing).text == "They stop when all 8 units of bone have run out."
+  expect caption(trial, :cracking(0)).text
+    == "The right antler’s outer tine, 1 hand from the skull, is bent to 132% of what it can bear."
+  expect caption(trial, :falling(0)).text
+    == "1 hand of antler breaks away. Lone slips to another tip."
+  expect caption(trial, :ending).title == "The Test is held"
+}
+
+expect listed(["A", "B", "C"]) == "A, B and C"
