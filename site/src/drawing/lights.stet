@@ -4,13 +4,11 @@ import math { pi }
 import ../model/geometry { hand }
 import ../model/stars
 import ./brush { Color, Pen, disc, glow, rgb }
-import ./scene { Light, Scene }
+import ./scene { Light, Scene, star_radius }
 import ./vector { Vector }
 
 const starlight = rgb(255, 220, 140)
 const cold_light = rgb(160, 186, 255)
-
-pub fn radius_of(weight: Int) -> F64 { 0.2 + 0.09 * F64(weight).sqrt() }
 
 fn color_of(light: Light) -> Color {
   if light.reach == :loose { cold_light } else { starlight }
@@ -46,7 +44,7 @@ fn paint_reach(pen: Pen, light: Light) {
 }
 
 pub fn paint(pen: Pen, light: Light) {
-  radius = radius_of(light.weight)
+  radius = star_radius(light.weight)
   glow(pen, light.place, radius * 4.5, color_of(light), 0.6)
   pen.fill_style = color_of(light).toward(rgb(255, 255, 255), 0.55).css()
   sparkle(pen, light.place, radius * 2.5)

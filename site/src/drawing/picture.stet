@@ -4,7 +4,7 @@ import ./bones
 import ./brush { Pen }
 import ./camera { Camera }
 import ./lights
-import ./scene { Scene }
+import ./scene { Scene, star_radius }
 import ./scenery
 import ./stag
 import ./vector { Vector }
@@ -37,7 +37,7 @@ fn paint_weights(pen: Pen, scene: Scene, size: Vector) {
   pen.text_baseline = :middle
   pen.fill_style = "#2a1c3c"
   for light in scene.lights {
-    height = 1.5 * lights.radius_of(light.weight) * scene.camera.scale(size)
+    height = 1.5 * star_radius(light.weight) * scene.camera.scale(size)
     place = scene.camera.to_canvas(light.place, size)
     pen.font = "bold {height.to_fixed(1)}px system-ui, sans-serif"
     pen.fill_text("{light.weight}", place.x, place.y + height * 0.06)

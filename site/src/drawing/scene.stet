@@ -11,19 +11,35 @@ pub data Bone {
   foot_width: F64,
   end_width: F64,
   color: Color,
+  // How brightly the fork at its foot glows, from 0 to 1.
+  glow: F64 = 0.0,
 }
 
 // Whether a star that's still in its place has a tip within reach.
 pub type Reach = caught | loose
 
-// A star as it's drawn.
-pub data Light { place: Vector, weight: Int, reach: Reach? = none }
+// A star as it's drawn. `fallen` runs from 0 in the sky to 1 on the ground.
+pub data Light { place: Vector, weight: Int, reach: Reach? = none, fallen: F64 = 0.0 }
+
+pub fn star_radius(weight: Int) -> F64 { 0.2 + 0.09 * F64(weight).sqrt() }
+
+// The splinters of a crack, which fly out as `age` runs from 0 to 1.
+pub data Burst { place: Vector, age: F64 }
+
+// A few words that point at something.
+pub data Callout { place: Vector, text: Text }
 
 pub data Scene {
   bones: List<Bone>,
   lights: List<Light>,
   figure: List<List<Int>>,
+  // What has broken off, and is falling or lies in the grass.
+  debris: List<Bone> = [],
+  burst: Burst? = none,
+  callout: Callout? = none,
   camera: Camera = Camera {},
   // How far the far stars have come down, in hands.
   sunk: F64 = 0.0,
+  // How bright the northern lights are, from 0 to 1. They come out for a sky that's held.
+  aurora: F64 = 0.0,
 }

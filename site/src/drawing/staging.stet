@@ -1,8 +1,16 @@
-// Works out the scene for a trial.
+// Works out the scene for any moment of a trial. Nothing is carried over from one frame to the
+// next, so a replay can be scrubbed either way.
 import ../model/trial { Trial }
+import ../replay/timeline { Cue }
+import ./camera { Camera }
+import ./easing { during, mix, smooth }
+import ./falling
 import ./pose
-import ./scene { Light, Scene }
+import ./scene { Bone, Burst, Callout, Light, Scene }
 import ./vector { Vector }
+
+const sky_drop = 1.0
+const close_up = 2.6
 
 // The grown antlers under a sky that hasn't yet settled, with each star's reach marked.
 pub fn waiting(trial: Trial) -> Scene {
@@ -12,5 +20,94 @@ pub fn waiting(trial: Trial) -> Scene {
     reach: if seat.tip is none { :loose } else { :caught },
   })
 
-  Scene { bones: pose.upright(trial.branches()), lights, figure: trial.autumn.figure }
+  Scene { bones: pose.growing(trial.growth, 1.0), lights, figure: trial.autumn.figure }
+}
+
+pub fn replaying(trial: Trial, cue: Cue) -> Scene {
+  match cue.event {
+    :growing => growing(trial, cue.progress)
+    :sinking => sinking(trial, cue.progress)
+    :bearing => settled(trial, 0, pose.loaded(trial, none, 0, smooth(cue.progress)))
+    :cracking(stage) => cracking(trial, stage, cue.progress)
+    :falling(stage) => breaking(trial, stage, cue.progress)
+    :ending => ending(trial, cue.progress)
+  }
+}
+
+fn growing(trial: Trial, progress: F64) -> Scene {
+  var scene = waiting(trial)
+  scene.bones = pose.growing(trial.growth, progress)
+  for edit light in scene.lights { light.reach = none }
+  scene
+}
+
+fn sinking(trial: Trial, progress: F64) -> Scene {
+  scene = waiting(trial)
+  lights = falling.moving(scene.lights, falling.seated(trial, 0, scene.bones), progress)
+  Scene { ..scene, lights, sunk: sky_drop * smooth(during(progress, 0.0, 0.6)) }
+}
+
+// A stage with nothing in the air. `bones` has every branch.
+fn settled(trial: Trial, stage: Int, bones: [Bone]) -> Scene {
+  var debris = List<Bone>()
+  for earlier in 0..stage { debris.append(falling.limb(trial, earlier, 1.0)) }
+  Scene {
+    bones: bones.filter(bone => trial.stages[stage].standing[bone.branch]),
+    lights: falling.seated(trial, stage, bones),
+    figure: trial.autumn.figure,
+    debris,
+    sunk: sky_drop,
+  }
+}
+
+fn cracking(trial: Trial, stage: Int, progress: F64) -> Scene {
+  bones = pose.loaded(trial, none, stage, 1.0)
+  broken = trial.crack(stage)
+  place = bones[broken].foot
+  Scene {
+    ..settled(trial, stage, bones),
+    callout: Callout { place, text: "{trial.strain(stage, broken)}%" },
+    camera: watching(stage, place, smooth(during(progress, 0.0, 0.55))),
+  }
+}
+
+fn breaking(trial: Trial, stage: Int, progress: F64) -> Scene {
+  before = pose.loaded(trial, none, stage, 1.0)
+  bones = pose.loaded(trial, stage, stage + 1, smooth(progress))
+  place = before[trial.crack(stage)].foot
+  var scene = settled(trial, stage + 1, bones)
+
+  // A star on a sound tip rides with it, and the others start from where their tips were.
+  var riding = bones
+  for index, stands in trial.stages[stage + 1].standing {
+    if not stands { riding[index] = before[index] }
+  }
+
+  scene.lights = falling.moving(falling.seated(trial, stage, riding), scene.lights, progress)
+  limb = falling.limb(trial, stage, progress)
+  scene.debris.truncate(scene.debris.size - limb.size)
+  scene.debris.append(limb)
+  scene.burst = Burst { place, age: during(progress, 0.0, 0.5) }
+  scene.camera = watching(stage, place, 1.0 - smooth(during(progress, 0.1, 0.7)))
+  scene
+}
+
+// The camera moves in on the first crack, and stays back for the rest.
+fn watching(stage: Int, place: Vector, closeness: F64) -> Camera {
+  if stage > 0 { return Camera {} }
+  Camera { center: Camera {}.center.toward(place, closeness), zoom: mix(1.0, close_up, closeness) }
+}
+
+fn ending(trial: Trial, progress: F64) -> Scene {
+  last = trial.crack_count()
+  bones = pose.loaded(trial, none, last, 1.0)
+  Scene {
+    ..settled(trial, last, bones),
+    callout: if last > 0 {
+      Callout { place: bones[trial.crack(0)].foot, text: "First crack" }
+    } else {
+      none
+    },
+    aurora: if trial.is_held() { smooth(progress) } else { 0.0 },
+  }
 }

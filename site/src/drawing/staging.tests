@@ -1,8 +1,51 @@
-import ../model/trial { spikes }
+import ../model/autumns { autumns }
+import ../model/notation { RuleSketch, rules_from }
+import ../model/trial { forked_trial, spikes }
+import ../replay/timeline { Timeline }
 
 test "a waiting sky marks the stars that have a tip within reach" {
   scene = waiting(spikes(1, 2))
   expect scene.lights.map(light => light.reach) == [:caught, :caught, :loose]
   expect scene.lights[1].place == Vector { x: 3.0, y: -3.0 } and scene.lights[1].weight == 2
-  expect scene.bones.size == 6 and scene.bones[5].end == Vector { x: 2.71, y: -1.92 }
+  expect scene.bones.size == 6
+  expect (scene.bones[5].end - Vector { x: 2.71, y: -1.92 }).length() < 0.001
+}
+
+fn branches_of(bones: [Bone]) -> List<Int> { bones.map(bone => bone.branch) }
+
+test "the camera closes in on the first crack, which is labeled with its strain" {
+  scene = replaying(spikes(5, 6), Cue { event: :cracking(0), progress: 0.9 })
+  expect scene.callout == Callout { place: Vector { x: 0.4 }, text: "116%" }
+  expect scene.camera == Camera { center: Vector { x: 0.4 }, zoom: 2.6 }
+}
+
+test "at the end, the broken antler and its star lie on the ground, and the other star is on its tip" {
+  scene = replaying(spikes(5, 6), Cue { event: :ending, progress: 1.0 })
+  expect branches_of(scene.bones) == [0, 2, 4] and branches_of(scene.debris) == [1, 3, 5]
+  expect scene.debris.all(bone => bone.end.y > 8.0 and bone.end.x > 0.0)
+  expect scene.lights.map(light => light.place.y > 8.0) == [false, true, true]
+  expect (scene.lights[0].place - scene.bones[2].end).length() < 0.5
+  expect scene.aurora == 0.0
+}
+
+test "a star that slipped ends up on its new tip, under the northern lights" {
+  scene = replaying(forked_trial(), Cue { event: :ending, progress: 1.0 })
+  expect branches_of(scene.debris) == [5] and scene.aurora == 1.0
+  expect (scene.lights[0].place - scene.bones[4].end).length() < 0.5
+}
+
+test "for any rules, every branch is drawn once, and no star jumps between chapters" (
+  sketches: List<RuleSketch>,
+) {
+  trial = Trial(autumns[0], rules_from(sketches))
+  events = Timeline(trial.crack_count()).chapters.map(chapter => chapter.event)
+  for next in 1..events.size {
+    before = replaying(trial, Cue { event: events[next - 1], progress: 1.0 })
+    after = replaying(trial, Cue { event: events[next], progress: 0.0 })
+    expect branches_of(after.bones + after.debris).sorted()
+      == List.filled_by(trial.branches().size, it => it)
+    for index, light in after.lights {
+      expect (light.place - before.lights[index].place).length() < 0.001
+    }
+  }
 }
