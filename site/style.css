@@ -43,4 +43,3 @@ h1 { margin: 0; color: var(--gold); font-size: 1.45rem; font-weight: 400; letter
 
 .stage { grid-area: stage; display: grid; grid-template: minmax(0, 1fr) auto / minmax(0, 1fr) }
 
-#night { display: block; width: 100%; height: 100% }

@@ -5,11 +5,18 @@ import ./model/patterns
 import ./model/revising { Revision }
 import ./model/rules { Rule }
 import ./model/trial { Trial }
+import ./playback
 
 pub var rules: List<Rule> = patterns.red_deer.rules
 
 pub live trial = Trial(autumns[0], @rules)
 
-pub fn revise(revision: Revision) { revising.revise(edit @rules, revision) }
+pub fn revise(revision: Revision) {
+  revising.revise(edit @rules, revision)
+  playback.close()
+}
 
-pub fn reorder(move: sortable.Move<Int>) { move.apply(edit @rules, rule => rule.id) }
+pub fn reorder(move: sortable.Move<Int>) {
+  move.apply(edit @rules, rule => rule.id)
+  playback.close()
+}

@@ -1,5 +1,5 @@
 // Ways to read the page back, which the page tests share.
-import test_tabs { BrowserTab, css }
+import test_tabs { BrowserTab, TestColor, css }
 
 // The bone that's used and the stars within reach, as in ["12 of 200", "0 of 6"].
 pub fn tally(tab: BrowserTab) -> List<Text> { tab.texts(css(".tally dd:not(.gauge)")) }
@@ -11,4 +11,25 @@ pub fn moves(tab: BrowserTab) -> List<Text> {
 
 pub fn delete_rules(tab: BrowserTab) {
   for _ in 0..tab.count(css(".rule")) { tab.click("Delete rule 1") }
+}
+
+pub fn title(tab: BrowserTab) -> Text { tab.texts(css(".caption h2")).join("") }
+pub fn caption(tab: BrowserTab) -> Text { tab.texts(css(".caption p")).join("") }
+
+pub fn settle(tab: BrowserTab) {
+  tab.click("Let the sky settle")
+  tab.click("Skip to the end")
+}
+
+// The pixel of the canvas at this many hands right of the skull and above it, with the camera at
+// rest. The camera then fits 26 hands across and 26.5 down, around a point 2 hands up.
+pub fn pixel(tab: BrowserTab, across: F64, up: F64) -> (F64, F64) {
+  box = tab.bounding_box(css("canvas"))
+  scale = min(box.width / 26.0, box.height / 26.5)
+  (box.width / 2.0 + across * scale, box.height / 2.0 - (up - 2.0) * scale)
+}
+
+pub fn color_at(tab: BrowserTab, across: F64, up: F64) -> TestColor {
+  (x, y) = pixel(tab, across, up)
+  tab.color_at(css("canvas"), x, y)
 }

@@ -1,7 +1,7 @@
 // Paints the antlers.
 import browser
 import math { pi }
-import ./brush { Pen, rgb }
+import ./brush { Pen, disc, glow, rgb }
 import ./scene { Bone }
 
 const shadow = rgb(38, 24, 52)
@@ -9,6 +9,12 @@ const shine = rgb(255, 255, 245)
 
 // Three coats make the bone look round: a dark edge, its own color, and a thin shine.
 pub fn paint(pen: Pen, bones: [Bone]) {
+  for bone in bones {
+    if bone.glow > 0.0 {
+      glow(pen, bone.foot, 0.5 + 0.6 * bone.glow, bone.color, bone.glow)
+    }
+  }
+
   for bone in bones {
     pen.fill_style = bone.color.toward(shadow, 0.6).css()
     taper(pen, bone, 1.0, 0.05)

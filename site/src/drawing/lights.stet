@@ -11,25 +11,32 @@ const starlight = rgb(255, 220, 140)
 const cold_light = rgb(160, 186, 255)
 
 fn color_of(light: Light) -> Color {
-  if light.reach == :loose { cold_light } else { starlight }
+  if light.reach == :loose { cold_light } else { starlight.toward(cold_light, light.fallen) }
 }
 
 // These go behind the antlers.
 pub fn paint_guides(pen: Pen, scene: Scene) {
   pen.line_width = 0.04
-  pen.stroke_style = "rgb(200 214 255 / 0.4)"
   for line in scene.figure {
-    pen.begin_path()
-    for star in line {
-      pen.line_to(scene.lights[star].place.x, scene.lights[star].place.y)
+    for next in 1..line.size {
+      paint_link(pen, scene.lights[line[next - 1]], scene.lights[line[next]], scene.aurora)
     }
-
-    pen.stroke()
   }
 
   for light in scene.lights {
     if light.reach is not none { paint_reach(pen, light) }
   }
+}
+
+// A line fades as it's stretched between a star that's falling and one that isn't.
+fn paint_link(pen: Pen, from: Light, to: Light, aurora: F64) {
+  strength = 1.0 - (from.fallen - to.fallen).abs()
+  pen.stroke_style =
+    cold_light.toward(starlight, aurora).css(opacity: strength * (0.5 + 0.5 * aurora))
+  pen.begin_path()
+  pen.move_to(from.place.x, from.place.y)
+  pen.line_to(to.place.x, to.place.y)
+  pen.stroke()
 }
 
 fn paint_reach(pen: Pen, light: Light) {

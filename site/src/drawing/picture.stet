@@ -3,6 +3,7 @@ import browser
 import ./bones
 import ./brush { Pen }
 import ./camera { Camera }
+import ./effects
 import ./lights
 import ./scene { Scene, star_radius }
 import ./scenery
@@ -13,16 +14,22 @@ import ./vector { Vector }
 pub fn paint(pen: Pen, scene: Scene, size: Vector, density: F64) {
   aim(pen, scene.camera, size, density)
   scenery.paint_sky(pen, scene.sunk)
+  if scene.aurora > 0.0 { effects.paint_aurora(pen, scene.aurora) }
   scenery.paint_land(pen)
-  lights.paint_guides(pen, scene)
   stag.paint(pen)
-  bones.paint(pen, scene.bones)
+  bones.paint(pen, scene.debris)
   scenery.paint_grass(pen)
+  lights.paint_guides(pen, scene)
+  bones.paint(pen, scene.bones)
   for light in scene.lights { lights.paint(pen, light) }
+  if scene.burst is some(burst) { effects.paint_burst(pen, burst) }
 
   // Text is drawn in pixels, since a font that's a fraction of a unit high comes out blurred.
   pen.set_transform(density, 0, 0, density, 0, 0)
   paint_weights(pen, scene, size)
+  if scene.callout is some(callout) {
+    effects.paint_callout(pen, callout.text, scene.camera.to_canvas(callout.place, size))
+  }
 }
 
 fn aim(pen: Pen, camera: Camera, size: Vector, density: F64) {

@@ -24,18 +24,20 @@ const mane = """
   C 1.02 2.4 0.88 1.6 0.66 1 Z
   """
 
+const nose = "M 0 1.93 C 0.34 1.9 0.3 2.16 0 2.28 C -0.3 2.16 -0.34 1.9 0 1.93 Z"
+
 // The rest are the right half of the head, which is mirrored to make the left.
+const socket = "M 0.2 0.1 L 0.3 -0.2 L 0.42 -0.12 L 0.5 -0.2 L 0.55 -0.06 L 0.64 -0.04 L 0.56 0.2 Z"
 const ear = "M 0.55 0.3 C 0.9 -0.1 1.45 -0.22 1.92 -0.16 C 1.78 0.38 1.28 0.74 0.62 0.68 Z"
 const inner_ear = "M 0.78 0.42 C 1.02 0.12 1.38 0.02 1.7 0 C 1.54 0.36 1.2 0.56 0.78 0.54 Z"
 
 const face = """
-  M -0.06 -0.08 C 0.25 -0.08 0.48 -0.04 0.62 0.12 C 0.78 0.4 0.8 0.8 0.66 1.15
-  C 0.54 1.45 0.4 1.75 0.35 2.08 C 0.32 2.32 0.18 2.42 -0.06 2.42 Z
+  M -0.06 -0.08 H 0 C 0.25 -0.08 0.48 -0.04 0.62 0.12 C 0.78 0.4 0.8 0.8 0.66 1.15
+  C 0.54 1.45 0.4 1.75 0.35 2.08 C 0.32 2.32 0.18 2.42 0 2.42 H -0.06 Z
   """
 
 const blaze = "M -0.08 0.3 C 0.3 0.4 0.26 0.9 0.18 1.3 C 0.15 1.55 0.17 1.8 0.18 2 H -0.08 Z"
 const eye = "M 0.36 1.04 C 0.38 0.84 0.52 0.74 0.7 0.74 C 0.68 0.94 0.56 1.04 0.36 1.04 Z"
-const nose = "M -0.1 1.93 C 0.3 1.92 0.28 2.12 0.14 2.2 C 0.08 2.24 0.04 2.27 -0.1 2.26 Z"
 
 pub fn paint(pen: Pen) {
   pen.fill_style = "#1c1424"
@@ -50,6 +52,9 @@ pub fn paint(pen: Pen) {
     paint_half_head(pen)
     pen.restore()
   }
+
+  pen.fill_style = "#140e1a"
+  shape(pen, nose)
 }
 
 fn paint_half_head(pen: Pen) {
@@ -57,13 +62,13 @@ fn paint_half_head(pen: Pen) {
   shape(pen, ear)
   pen.fill_style = "#d9ab8c"
   shape(pen, inner_ear)
+  shape(pen, socket)
   pen.fill_style = wash(pen, 0.0, 2.4, ["#a5653f", "#935538", "#8a5a44", "#ead6b6"])
   shape(pen, face)
   pen.fill_style = wash(pen, 0.3, 2.0, ["#9e5f3d", "#74422f", "#52302b"])
   shape(pen, blaze)
   pen.fill_style = "#140e1a"
   shape(pen, eye)
-  shape(pen, nose)
   pen.fill_style = "#fff4d6"
   disc(pen, Vector { x: 0.53, y: 0.86 }, 0.035)
 }

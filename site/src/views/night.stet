@@ -4,13 +4,18 @@ import ../drawing/picture
 import ../drawing/staging
 import ../drawing/vector { Vector }
 import ../game
+import ../playback
+import ./legend { Legend }
 
 // A denser canvas costs more than it's worth.
 const max_density = 2.0
 
 var size = Vector {}
 
-live scene = staging.waiting(game.trial)
+live scene = match playback.cue {
+  some(cue) => staging.replaying(game.trial, cue)
+  none => staging.waiting(game.trial)
+}
 
 fn follow_size(canvas: HTMLCanvasElement) {
   ResizeObserver(_ => @size = Vector { x: F64(canvas.client_width), y: F64(canvas.client_height) })
@@ -32,10 +37,13 @@ task repaint {
 }
 
 pub view Night() {
-  <canvas
-    id="night"
-    role="img"
-    aria-label="A stag at dusk"
-    on.mount={follow_size(element)}
-  ></canvas>
+  <div class="night">
+    <canvas
+      id="night"
+      role="img"
+      aria-label="A stag at dusk"
+      on.mount={follow_size(element)}
+    ></canvas>
+    if playback.cue is some(cue) and cue.event is not :growing | :sinking { <Legend/> }
+  </div>
 }

@@ -1,0 +1,55 @@
+// Where the replay has got to.
+import ./game
+import ./replay/timeline { Cue, Timeline }
+
+// In seconds. It's none while the sky is waiting for the player.
+pub var time: F64? = none
+pub var is_playing = false
+
+pub live timeline = Timeline(game.trial.crack_count())
+pub live cue: Cue? = if @time is some(seconds) { @timeline.cue_at(seconds) } else { none }
+pub live is_at_end = @time == @timeline.length
+
+// Someone who has asked for less motion goes straight to the outcome, and can play it from there.
+pub fn start() {
+  if Window.matches_media("(prefers-reduced-motion: reduce)") { skip_to_end() } else { play() }
+}
+
+pub fn play() {
+  if @time is none or @is_at_end { @time = 0.0 }
+  @is_playing = true
+}
+
+pub fn pause() { @is_playing = false }
+
+pub fn close() {
+  @time = none
+  @is_playing = false
+}
+
+pub fn seek(seconds: F64) {
+  pause()
+  move_to(seconds)
+}
+
+pub fn step_back() { seek(@timeline.stop_before(@time else 0.0)) }
+pub fn step_forward() { seek(@timeline.stop_after(@time else 0.0)) }
+pub fn skip_to_end() { seek(@timeline.length) }
+
+fn move_to(seconds: F64) {
+  @time = min(seconds, @timeline.length)
+  if @is_at_end { pause() }
+}
+
+task advance {
+  run while @is_playing
+
+  var last_frame = await Window.next_frame()
+  loop {
+    now = await Window.next_frame()
+
+    // A hidden tab gets no frames, so a long gap counts as a short one.
+    move_to((@time else return) + min(now - last_frame, 250.0) / 1000.0)
+    last_frame = now
+  }
+}

@@ -1,0 +1,89 @@
+// The strip under the picture, which tells the story and has the replay's controls.
+import icons { Icon }
+import ../game
+import ../playback
+import ../replay/story { Caption }
+
+// The scrubber has this many positions.
+const scrubber_steps = 400
+
+live caption = match playback.cue {
+  some(cue) => story.caption(game.trial, cue.event)
+  none => Caption { title: game.trial.autumn.constellation, text: game.trial.autumn.tale }
+}
+
+pub view Narrator() {
+  <section class="narrator" aria-label="The story" tabindex="-1">
+    <div class="caption" role="status">
+      <h2>{@caption.title}</h2>
+      <p>{@caption.text}</p>
+    </div>
+    if playback.time is some(time) {
+      <div class="onward">
+        if playback.cue?.event == :ending {
+          <button on.click={close()}>"Lift the sky"</button>
+        } else {
+          <button on.click={playback.skip_to_end()}>"Skip to the end"</button>
+        }
+      </div>
+      <Controls time={time}/>
+    } else {
+      <button id="settle" class="primary settle" on.click={playback.start()}>
+        <Icon name={icons.sparkles}/>
+        "Let the sky settle"
+      </button>
+    }
+  </section>
+}
+
+fn close() {
+  playback.close()
+  Window.focus("settle")
+}
+
+view Controls(time: F64) {
+  live length = playback.timeline.length
+
+  <div class="controls">
+    <button class="ghost small icon" aria-label="Step back" on.click={playback.step_back()}>
+      <Icon name={icons.step_back}/>
+    </button>
+    <button
+      class="ghost small icon"
+      autofocus
+      aria-label={
+        if playback.is_playing { "Pause" } else if playback.is_at_end { "Replay" } else { "Play" }
+      }
+      on.click={if playback.is_playing { playback.pause() } else { playback.play() }}
+    >
+      <Icon
+        name={
+          if playback.is_playing {
+            icons.pause
+          } else if playback.is_at_end {
+            icons.rotate_ccw
+          } else {
+            icons.play
+          }
+        }
+      />
+    </button>
+    <button class="ghost small icon" aria-label="Step forward" on.click={playback.step_forward()}>
+      <Icon name={icons.step_forward}/>
+    </button>
+    <div class="scrubber">
+      for index, chapter in playback.timeline.chapters key index {
+        if chapter.event is :falling(_) { <i style.left="{100.0 * chapter.start / @length}%"></i> }
+      }
+      <input
+        type="range"
+        aria-label="Replay position"
+        aria-valuetext={@caption.title}
+        min="0"
+        max={scrubber_steps}
+        value={(time / @length * F64(scrubber_steps)).round().to_int_clamped()}
+        on.input={playback.seek(F64(value) / F64(scrubber_steps) * @length)}
+      />
+    </div>
+  </div>
+}

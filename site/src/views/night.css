@@ -1,0 +1,2 @@
+.night { position: relative; overflow: hidden }
+canvas { position: absolute; width: 100%; height: 100% }
