@@ -41,5 +41,6 @@
 
 h1 { margin: 0; color: var(--gold); font-size: 1.45rem; font-weight: 400; letter-spacing: 0.01em }
 
-.stage { grid-area: stage; display: grid; grid-template: minmax(0, 1fr) auto / minmax(0, 1fr) }
+.stage { grid-area: stage }
+.stage > [role=tabpanel] { height: 100%; margin: 0; padding: 0; display: grid; grid-template: minmax(0, 1fr) auto / minmax(0, 1fr) }
 

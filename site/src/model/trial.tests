@@ -11,7 +11,15 @@ pub fn spikes(left_weight: u8, right_weight: u8) -> Trial {
     Star { name: "Right", place: Point { x: 300, y: 300 }, weight: right_weight },
     Star { name: "High", place: Point { x: 0, y: 900 }, weight: 1 },
   ]
-  autumn = Autumn { constellation: "The Test", tale: "", ration: 20, stars, figure: [[0, 2, 1]] }
+  autumn = Autumn {
+    constellation: "The Test",
+    tale: "",
+    ration: 20,
+    thrifty: 6,
+    stars,
+    figure: [[0, 2, 1]],
+  }
+
   Trial(autumn, notation.read("if thinner 2 then thicken, if longer 3 then rest, extend") else [])
 }
 

@@ -1,6 +1,7 @@
 // The strip under the picture, which tells the story and has the replay's controls.
 import icons { Icon }
 import ../game
+import ../model/autumns { autumns }
 import ../playback
 import ../replay/story { Caption }
 
@@ -9,7 +10,10 @@ const scrubber_steps = 400
 
 live caption = match playback.cue {
   some(cue) => story.caption(game.trial, cue.event)
-  none => Caption { title: game.trial.autumn.constellation, text: game.trial.autumn.tale }
+  none => Caption {
+    title: "Autumn {game.year + 1}: {game.trial.autumn.constellation}",
+    text: game.trial.autumn.tale,
+  }
 }
 
 pub view Narrator() {
@@ -22,6 +26,9 @@ pub view Narrator() {
       <div class="onward">
         if playback.cue?.event == :ending {
           <button on.click={close()}>"Lift the sky"</button>
+          if game.trial.is_held() and game.year + 1 < autumns.size {
+            <button class="primary" on.click={next_autumn()}>"Next autumn"</button>
+          }
         } else {
           <button on.click={playback.skip_to_end()}>"Skip to the end"</button>
         }
@@ -38,6 +45,11 @@ pub view Narrator() {
 
 fn close() {
   playback.close()
+  Window.focus("settle")
+}
+
+fn next_autumn() {
+  game.go_to(game.year + 1)
   Window.focus("settle")
 }
 

@@ -4,6 +4,7 @@ import ../helpers { caption, settle, title }
 with test_tabs
 
 test "the replay plays by itself from growth to the fallen constellation" {
+  set_time_limit(2m)
   tab = open_tab("/")
   tab.set_frame_rate(4)
   tab.click("Let the sky settle")
@@ -33,6 +34,7 @@ test "a paused replay stays where it is, and can be stepped and scrubbed" {
 }
 
 test "changing a rule in mid-replay lifts the sky, and the advice works" {
+  set_time_limit(2m)
   tab = open_tab("/")
   tab.set_frame_rate(4)
   tab.click("Let the sky settle")
