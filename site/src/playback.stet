@@ -8,6 +8,7 @@ pub var is_playing = false
 
 pub live timeline = Timeline(game.trial.crack_count())
 pub live cue: Cue? = if @time is some(seconds) { @timeline.cue_at(seconds) } else { none }
+pub live is_ending = @cue?.event == :ending
 pub live is_at_end = @time == @timeline.length
 
 // Someone who has asked for less motion goes straight to the outcome, and can play it from there.
@@ -37,7 +38,9 @@ pub fn step_forward() { seek(@timeline.stop_after(@time else 0.0)) }
 pub fn skip_to_end() { seek(@timeline.length) }
 
 fn move_to(seconds: F64) {
+  was_ending = @is_ending
   @time = min(seconds, @timeline.length)
+  if @is_ending and not was_ending { game.note_outcome() }
   if @is_at_end { pause() }
 }
 

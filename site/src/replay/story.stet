@@ -94,11 +94,16 @@ fn verdict(trial: Trial) -> Text {
 fn tell_ending(trial: Trial) -> Text {
   star_count = trial.autumn.stars.size
   if trial.is_held() {
-    return "All {star_count} stars rest on {trial.bone_used()} units of bone."
+    return "All {star_count} stars rest on {trial.bone_used()} units of bone. {praise(trial)}"
   }
 
   fallen = star_count - trial.last_stage().held_count()
   "{fallen} of {star_count} stars fell. {advice(trial)}"
+}
+
+fn praise(trial: Trial) -> Text {
+  if trial.bone_used() <= trial.autumn.thrifty { return "That’s thrifty, and earns a gold star." }
+  "A thrifty stag could do it with {trial.autumn.thrifty}."
 }
 
 fn advice(trial: Trial) -> Text {

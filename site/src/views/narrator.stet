@@ -4,6 +4,7 @@ import ../game
 import ../model/autumns { autumns }
 import ../playback
 import ../replay/story { Caption }
+import ../saved
 
 // The scrubber has this many positions.
 const scrubber_steps = 400
@@ -20,11 +21,16 @@ pub view Narrator() {
   <section class="narrator" aria-label="The story" tabindex="-1">
     <div class="caption" role="status">
       <h2>{@caption.title}</h2>
-      <p>{@caption.text}</p>
+      <p>
+        {@caption.text}
+        if playback.is_ending and game.trial.is_held() and saved.is_every_autumn_held {
+          " You’ve held all seven autumns, and the sky begins to rise."
+        }
+      </p>
     </div>
     if playback.time is some(time) {
       <div class="onward">
-        if playback.cue?.event == :ending {
+        if playback.is_ending {
           <button on.click={close()}>"Lift the sky"</button>
           if game.trial.is_held() and game.year + 1 < autumns.size {
             <button class="primary" on.click={next_autumn()}>"Next autumn"</button>

@@ -1,2 +1,7 @@
 .years { flex: 1; min-width: 0; margin: 0; border: 0; box-shadow: none; justify-content: safe center; overflow-x: auto; scrollbar-width: none }
 .years :global([role=tab]) { gap: 0.35rem; font: 1.02rem var(--font-heading) }
+
+.award { display: inline-flex; align-items: center; gap: 0.15rem; color: var(--frost); font: 0.85rem var(--font-sans) }
+.award small { color: inherit }
+.thrifty { color: var(--gold) }
+.thrifty :global(svg) { fill: currentcolor }

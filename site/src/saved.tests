@@ -1,0 +1,64 @@
+import test_tabs { BrowserTab, css, open_blank_tab, open_tab }
+import ./helpers { caption, moves, settle, tally, title }
+
+with test_tabs
+
+const thrifty_rules = "if perch then rest, if beam and thinner 3 then thicken, "
+  + "if longer 5 and fewer 2 then fork 25, seek 5"
+
+fn open_with(key: Str, text: Str) -> BrowserTab {
+  tab = open_blank_tab()
+  tab.store(:local, key, text)
+  tab.visit("/")
+  tab
+}
+
+fn awards(tab: BrowserTab) -> List<Text> { tab.texts(css(".award small")) }
+
+test "the rules and the autumn outlast a reload" {
+  tab = open_tab("/")
+  tab.click("Delete rule 4")
+  tab.click("Ladle")
+  tab.reload()
+  expect moves(tab) == ["rest", "thicken", "tine_in", "seek"]
+    and title(tab) == "Autumn 3: The Ladle"
+}
+
+test "an autumn is only marked once its sky is seen to be held" {
+  tab = open_tab("/")
+  settle(tab)
+  tab.type("Rule 2, condition 2, amount", "3")
+  tab.click("Let the sky settle")
+  expect awards(tab).is_empty()
+  tab.click("Skip to the end")
+  expect caption(tab)
+    == "All 6 stars rest on 194 units of bone. A thrifty stag could do it with 120."
+  tab.reload()
+  expect awards(tab) == ["194"] and tab.count(css(".thrifty")) == 0
+}
+
+test "a thrifty record in one tab survives a wasteful one in another" {
+  wasteful = open_tab("/")
+  wasteful.type("Rule 2, condition 2, amount", "3")
+  thrifty = open_with("antlers.draft", json.encode(Draft { rules: thrifty_rules }))
+  thrifty.click("Let the sky settle")
+  wasteful.click("Let the sky settle")
+  thrifty.click("Skip to the end")
+  wasteful.click("Skip to the end")
+  expect caption(thrifty).ends_with("earns a gold star.")
+  expect awards(wasteful) == ["86"] and wasteful.count(css(".thrifty")) == 1
+}
+
+test "holding the last autumn that was left ends the fable" {
+  var others = Records {}
+  for year in 1..7 { others.note(year, Best { bone: 200, rules: "" }) }
+  tab = open_with("antlers.records", json.encode(others))
+  tab.type("Rule 2, condition 2, amount", "3")
+  settle(tab)
+  expect caption(tab).ends_with("the sky begins to rise.")
+}
+
+test "a damaged draft gives a fresh start" {
+  tab = open_with("antlers.draft", each("[", `{"year":7,"rules":"fly"}`))
+  expect title(tab) == "Autumn 1: The Crown" and tally(tab) == ["108 of 200", "6 of 6"]
+}
