@@ -1,13 +1,33 @@
+import widgets/shortcuts
 import widgets/tabs
+import widgets/tooltips
+import ./game
 import ./views/editor { Editor }
 import ./views/narrator { Narrator }
 import ./views/night { Night }
 import ./views/years { Years }
 
+type Shortcut = undo | redo
+
+const commands: List<shortcuts.Command<Shortcut>> = [
+  shortcuts.Command { id: Shortcut.undo, label: "Undo", keys: "mod+z" },
+  shortcuts.Command { id: Shortcut.redo, label: "Redo", keys: "mod+shift+z" },
+]
+
+fn run(shortcut: Shortcut) {
+  match shortcut {
+    :undo => game.undo_change()
+    :redo => game.redo_change()
+  }
+}
+
 view Page() {
-  <div class="page dark">
+  var listener = shortcuts.Listener()
+
+  <div class="page dark" on.keydown={if @listener.press(event, commands) is some(id) { run(id) }}>
     <header><h1>"Antlers to Hold the Sky"</h1><Years/></header>
     <main class="stage"><tabs.Panel id="years"><Night/><Narrator/></tabs.Panel></main>
     <Editor/>
+    <tooltips.Tooltips/>
   </div>
 }

@@ -1,5 +1,6 @@
 // The autumn that's being played, the player's rules, and the trial that follows from them.
 import extra/sortable
+import extra/undo
 import ./model/autumns { autumns }
 import ./model/patterns
 import ./model/revising { Revision }
@@ -10,7 +11,9 @@ import ./saved
 
 // A position in `autumns`.
 pub var year = saved.draft_year() else 0
-pub var rules: List<Rule> = saved.draft_rules() else patterns.red_deer.rules
+pub var rules: List<Rule> = saved.draft_rules() else patterns.first_rules
+pub var history = undo.History<List<Rule>>.new()
+var last_slider: Text? = none
 
 pub live trial = Trial(autumns[@year], @rules)
 
@@ -20,17 +23,43 @@ pub fn go_to(chosen: Int) {
   after_change()
 }
 
-pub fn revise(revision: Revision) {
-  revising.revise(edit @rules, revision)
-  after_change()
+pub fn revise(revision: Revision) { change(rules => revising.revise(edit rules, revision)) }
+
+// `slider` names the control. A run of changes to the same one is undone as one step.
+pub fn slide(slider: Str, revision: Revision) {
+  if @last_slider == slider {
+    revising.revise(edit @rules, revision)
+    after_change()
+  } else {
+    revise(revision)
+  }
+
+  @last_slider = slider
 }
 
 pub fn reorder(move: sortable.Move<Int>) {
-  move.apply(edit @rules, rule => rule.id)
+  change(rules => move.apply(edit rules, rule => rule.id))
+}
+
+pub fn adopt(pattern: [Rule]) { change(rules => rules = pattern) }
+
+fn change(make_change: fn(edit List<Rule>)) {
+  var changed = @rules
+  make_change(edit changed)
+  if changed != @rules { @history.record(replace(edit @rules, changed)) }
   after_change()
 }
 
+pub fn undo_change() {
+  if @history.undo(edit @rules) { after_change() }
+}
+
+pub fn redo_change() {
+  if @history.redo(edit @rules) { after_change() }
+}
+
 fn after_change() {
+  @last_slider = none
   playback.close()
   saved.keep_draft(@year, @rules)
 }

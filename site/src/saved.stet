@@ -27,6 +27,8 @@ pub fn keep_draft(year: Int, rules: [Rule]) {
 
 pub fn best(year: Int) -> Best? { @records.value.bests.get(year) }
 
+pub fn best_rules(year: Int) -> List<Rule>? { notation.read(try best(year)?.rules) }
+
 pub fn note_held(year: Int, rules: [Rule], bone: Int) {
   held = Best { bone, rules: notation.write(rules) }
   @records.change(it => it.note(year, held))

@@ -55,7 +55,7 @@ const geese = Autumn {
 
 const ladle = Autumn {
   constellation: "The Ladle",
-  tale: "It hangs crooked, with all its weight in the bowl. The two antlers needn’t be alike.",
+  tale: "It hangs crooked, with most of its weight in the bowl. The two antlers needn’t be alike.",
   ration: 200,
   thrifty: 135,
   stars: [

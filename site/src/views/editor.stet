@@ -1,8 +1,11 @@
 // The panel in which the rules are written.
 import icons { Icon }
 import extra/sortable { Sortable }
+import widgets/menus
 import ../game
+import ../model/patterns { answers, patterns }
 import ../model/rules { Rule, max_rules }
+import ../saved
 import ./rule_card { RuleCard }
 
 fn number_of(rule: Rule) -> Int { (game.rules.find_where(it => it.id == rule.id) else 0) + 1 }
@@ -35,8 +38,46 @@ pub view Editor() {
         <Icon name={icons.plus}/>
         "Add a rule"
       </button>
+      <Patterns/>
+      <button
+        class="ghost small icon end"
+        aria-label="Undo"
+        data-tip="Undo"
+        disabled={not game.history.can_undo()}
+        on.click={game.undo_change()}
+      >
+        <Icon name={icons.undo_2}/>
+      </button>
+      <button
+        class="ghost small icon"
+        aria-label="Redo"
+        data-tip="Redo"
+        disabled={not game.history.can_redo()}
+        on.click={game.redo_change()}
+      >
+        <Icon name={icons.redo_2}/>
+      </button>
     </footer>
   </aside>
+}
+
+view Patterns() {
+  live best_rules = saved.best_rules(game.year)
+
+  <menus.Menu class="small">
+    view label() {
+      <Icon name={icons.book_open}/>
+      "Patterns"
+    }
+    for pattern in patterns {
+      <menus.MenuItem on.click={game.adopt(pattern.rules)}>{pattern.name}</menus.MenuItem>
+    }
+    <hr/>
+    if @best_rules is some(best) {
+      <menus.MenuItem on.click={game.adopt(best)}>"My best for this autumn"</menus.MenuItem>
+    }
+    <menus.MenuItem on.click={game.adopt(answers[game.year])}>"Show me an answer"</menus.MenuItem>
+  </menus.Menu>
 }
 
 view Tally() {

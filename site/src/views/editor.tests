@@ -1,5 +1,5 @@
 import test_tabs { css, open_tab }
-import ../helpers { delete_rules, moves, tally }
+import ../helpers { delete_rules, moves, settle, tally, title }
 
 with test_tabs
 
@@ -59,4 +59,54 @@ test "a rule that's moved below one that catches all its tips is never used" {
   for key in ["space", "down", "space"] { tab.press(key) }
   expect moves(tab) == ["rest", "thicken", "bend_in", "tine_in", "seek"]
   expect tab.texts(css("[aria-label='Rule 4'] .spent")) == ["never used"]
+}
+
+test "a slide is undone in one step, and each other change in its own" {
+  tab = open_tab("/")
+  expect tab.is_disabled("Undo") and tab.is_disabled("Redo")
+  for angle in ["41", "45", "60"] { tab.type("Rule 3, move, amount", angle) }
+  tab.type("Rule 4, move, amount", "9")
+  tab.click("Delete rule 1")
+  tab.click("Undo")
+  expect moves(tab).size == 5 and tab.value("Rule 4, move, amount") == "9"
+  tab.click("Undo")
+  expect tab.value("Rule 4, move, amount") == "6" and tab.value("Rule 3, move, amount") == "60"
+  tab.click("Undo")
+  expect tab.value("Rule 3, move, amount") == "40" and tab.is_disabled("Undo")
+  tab.click("Redo")
+  expect tab.value("Rule 3, move, amount") == "60"
+}
+
+test "the keys undo and redo, even on a slider, and sliding again starts a new step" {
+  tab = open_tab("/")
+  tab.type("Rule 3, move, amount", "60")
+  tab.press("control+z")
+  expect tab.value("Rule 3, move, amount") == "40"
+  tab.press("control+shift+z")
+  tab.type("Rule 3, move, amount", "70")
+  tab.press("control+z")
+  expect tab.value("Rule 3, move, amount") == "60"
+}
+
+test "a pattern replaces the rules, and can be undone" {
+  tab = open_tab("/")
+  tab.click("Patterns")
+  expect not tab.is_visible("My best for this autumn")
+  tab.click("Coral")
+  expect moves(tab) == ["rest", "thicken", "fork", "bend_up"]
+  tab.click("Undo")
+  expect tally(tab) == ["108 of 200", "6 of 6"]
+}
+
+test "the answer holds this autumn's sky, and is then the best to come back to" {
+  tab = open_tab("/")
+  tab.click("Longboat")
+  tab.click("Patterns")
+  tab.click("Show me an answer")
+  settle(tab)
+  expect title(tab) == "The Longboat is held" and not tab.is_visible("Next autumn")
+  delete_rules(tab)
+  tab.click("Patterns")
+  tab.click("My best for this autumn")
+  expect tally(tab) == ["243 of 300", "9 of 9"]
 }

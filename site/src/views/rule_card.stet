@@ -37,6 +37,7 @@ pub view RuleCard(rule: Rule, number: Int) {
         word={if position == 0 { "If" } else { "and" }}
         condition={condition}
         on.change={game.revise(:set_condition(rule.id, position, value))}
+        on.slide={game.slide("{rule.id} {position}", :set_condition(rule.id, position, value))}
         on.remove={game.revise(:remove_condition(rule.id, position))}
       />
     }
@@ -47,11 +48,19 @@ pub view RuleCard(rule: Rule, number: Int) {
       }
       action={rule.action}
       on.change={game.revise(:set_action(rule.id, value))}
+      on.slide={game.slide("{rule.id} move", :set_action(rule.id, value))}
     />
   </div>
 }
 
-view ConditionLine(name: Str, word: Str, condition: Condition, on.change: Condition, on.remove) {
+view ConditionLine(
+  name: Str,
+  word: Str,
+  condition: Condition,
+  on.change: Condition,
+  on.slide: Condition,
+  on.remove,
+) {
   <div class="clause">
     <span class="word">{word}</span>
     <select aria-label={name} value={condition.test} on.change={on.change(Condition(value))}>
@@ -61,7 +70,7 @@ view ConditionLine(name: Str, word: Str, condition: Condition, on.change: Condit
       name={name}
       scale={condition.test.scale}
       amount={condition.amount}
-      on.slide={on.change(Condition { test: condition.test, amount: value })}
+      on.slide={on.slide(Condition { test: condition.test, amount: value })}
     />
     <button class="ghost small icon" aria-label="Remove {name}" on.click={on.remove()}>
       <Icon name={icons.x}/>
@@ -69,7 +78,7 @@ view ConditionLine(name: Str, word: Str, condition: Condition, on.change: Condit
   </div>
 }
 
-view ActionLine(name: Str, word: Str, action: Action, on.change: Action) {
+view ActionLine(name: Str, word: Str, action: Action, on.change: Action, on.slide: Action) {
   <div class="clause move">
     <span class="word">{word}</span>
     <select aria-label={name} value={action.move} on.change={on.change(Action(value))}>
@@ -79,7 +88,7 @@ view ActionLine(name: Str, word: Str, action: Action, on.change: Action) {
       name={name}
       scale={action.move.scale}
       amount={action.amount}
-      on.slide={on.change(Action { move: action.move, amount: value })}
+      on.slide={on.slide(Action { move: action.move, amount: value })}
     />
   </div>
 }
