@@ -1,5 +1,6 @@
 // What's in the picture at one moment. A scene is plain data, so it can be tested without a canvas.
-import ./brush { Color }
+import ../replay/notes { Subject }
+import ./brush { Color, rgb }
 import ./camera { Camera }
 import ./vector { Vector }
 
@@ -21,7 +22,7 @@ pub type Reach = caught | loose
 // A star as it's drawn. `fallen` runs from 0 in the sky to 1 on the ground.
 pub data Light { place: Vector, weight: Int, reach: Reach? = none, fallen: F64 = 0.0 }
 
-pub fn star_radius(weight: Int) -> F64 { 0.2 + 0.09 * F64(weight).sqrt() }
+pub fn star_radius(weight: Int) -> F64 { 0.25 + 0.085 * F64(weight).sqrt() }
 
 // The splinters of a crack, which fly out as `age` runs from 0 to 1.
 pub data Burst { place: Vector, age: F64 }
@@ -42,4 +43,13 @@ pub data Scene {
   sunk: F64 = 0.0,
   // How bright the northern lights are, from 0 to 1. They come out for a sky that's held.
   aurora: F64 = 0.0,
+}
+
+// The branch that's being pointed at turns white.
+pub fn Scene.with_chosen(take self, subject: Subject?) -> Scene {
+  for edit bone in @bones {
+    if subject == :branch(bone.branch) { bone.color = rgb(255, 255, 255) }
+  }
+
+  self
 }

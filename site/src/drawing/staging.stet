@@ -2,6 +2,7 @@
 // next, so a replay can be scrubbed either way.
 import ../model/trial { Trial }
 import ../replay/timeline { Cue }
+import ./brush { rgb }
 import ./camera { Camera }
 import ./easing { during, mix, smooth }
 import ./falling
@@ -11,6 +12,7 @@ import ./vector { Vector }
 
 const sky_drop = 1.0
 const close_up = 2.6
+const amber = rgb(240, 176, 72)
 
 // The grown antlers under a sky that hasn't yet settled, with each star's reach marked.
 pub fn waiting(trial: Trial) -> Scene {
@@ -21,6 +23,17 @@ pub fn waiting(trial: Trial) -> Scene {
   })
 
   Scene { bones: pose.growing(trial.growth, 1.0), lights, figure: trial.autumn.figure }
+}
+
+// The waiting scene, with the branches that a rule grew or thickened picked out in amber.
+pub fn spotlit(trial: Trial, rule: Int?) -> Scene {
+  var scene = waiting(trial)
+  if rule is none { return scene }
+  for outlay in trial.growth.outlays {
+    if outlay.rule == rule { scene.bones[outlay.branch].color = amber }
+  }
+
+  scene
 }
 
 pub fn replaying(trial: Trial, cue: Cue) -> Scene {

@@ -1,5 +1,5 @@
-import test_tabs { TestColor, open_tab }
-import ../helpers { color_at, settle }
+import test_tabs { BrowserTab, TestColor, css, open_blank_tab, open_tab }
+import ../helpers { color_at, pixel, settle }
 
 with test_tabs
 
@@ -39,4 +39,56 @@ test "after a collapse the antlers are gone, and the stars lie in the grass" {
   expect not is_ivory(color_at(tab, 0.79, 0.32)) and not is_pink(color_at(tab, 0.79, 0.32))
   expect not is_golden(color_at(tab, 8.26, 10.0))
   expect is_frosty(color_at(tab, 8.26, -9.53))
+}
+
+fn note_at(tab: BrowserTab, across: F64, up: F64) -> List<Text> {
+  (x, y) = pixel(tab, across, up)
+  tab.point_at(css("canvas"), x, y)
+  tab.texts(css(".note > *"))
+}
+
+test "pointing at a branch or a star gives its figures" {
+  tab = open_tab("/")
+  expect note_at(tab, 1.5, 1.0) == [
+    "Main beam, grown by rule 4",
+    "Girth 2 · length 2 · forks 0",
+    "Height 1.36 · spread 1.86 · lean 44°",
+  ]
+  expect note_at(tab, -5.0, 13.0)
+    == ["Rowan, 1 stone", "Height 13 · spread 5", "Has a tip within reach"]
+  expect note_at(tab, 10.0, 2.0).is_empty()
+}
+
+test "a loaded branch gives its weight and its bending" {
+  tab = open_tab("/")
+  tab.click("Let the sky settle")
+  for _ in 0..3 { tab.click("Step forward") }
+
+  // Stars of 2, 1 and 2 stones rest 2.15, 4.64 and 6.01 hands out from the foot of the bud.
+  note = note_at(tab, 0.79, 0.32)
+  expect note[0] == "Main beam, the bud"
+  expect note[3..] == ["Carries 5 stones", "Bending 20.96 · strength 12 · 175%"]
+  tab.click("Skip to the end")
+  expect note_at(tab, 0.79, 0.32).is_empty()
+  expect note_at(tab, 8.0, -9.53) == ["Cinder, 2 stones", "Fallen"]
+}
+
+test "a rule's own branches are picked out while it's pointed at" {
+  tab = open_tab("/")
+  tab.hover("Delete rule 4")
+  expect is_ivory(color_at(tab, 0.79, 0.32)) and not is_ivory(color_at(tab, 1.51, 1.0))
+  tab.hover("Delete rule 2")
+  expect not is_ivory(color_at(tab, 0.79, 0.32)) and is_ivory(color_at(tab, 1.51, 1.0))
+  tab.hover("Patterns")
+  expect is_ivory(color_at(tab, 0.79, 0.32))
+}
+
+test "a tapped star keeps its note after the finger lifts" {
+  tab = open_blank_tab()
+  tab.add_touch_screen()
+  tab.visit("/")
+  (x, y) = pixel(tab, 8.0, 10.0)
+  tab.finger_down(css("canvas"), x, y)
+  tab.finger_up()
+  expect tab.is_visible("Cinder, 2 stones")
 }

@@ -2,12 +2,21 @@
 import icons { Icon }
 import ../game
 import ../model/rules { Action, Condition, Move, Rule, Scale, Test, Unit, max_conditions }
+import ./night { spotlight }
 
 pub view RuleCard(rule: Rule, number: Int) {
   live name = "Rule {number}"
   live bone = game.trial.growth.bone_spent_by(rule.id)
 
-  <div class="rule" role="group" aria-label={@name}>
+  <div
+    class="rule"
+    role="group"
+    aria-label={@name}
+    on.pointerenter={spotlight(rule.id)}
+    on.pointerleave={spotlight(none)}
+    on.focusin={spotlight(rule.id)}
+    on.focusout={spotlight(none)}
+  >
     <div class="rule-head">
       <strong>{@name}</strong>
       <span class="spent">
@@ -26,7 +35,10 @@ pub view RuleCard(rule: Rule, number: Int) {
       <button
         class="ghost small icon"
         aria-label="Delete rule {number}"
-        on.click={game.revise(:remove_rule(rule.id))}
+        on.click={
+          spotlight(none)
+          game.revise(:remove_rule(rule.id))
+        }
       >
         <Icon name={icons.trash}/>
       </button>

@@ -1,0 +1,21 @@
+// Finds what's under the pointer.
+import ../replay/notes { Subject }
+import ./scene { Bone, Scene, star_radius }
+import ./vector { Vector }
+
+// A branch is found from this far away, in hands, since a tine is too thin to hit exactly.
+const leeway = 0.5
+
+// A star is drawn over the branches, so it comes first.
+pub fn subject_at(scene: Scene, point: Vector) -> Subject? {
+  star = scene.lights.find_where(it => (it.place - point).length() <= 1.3 * star_radius(it.weight))
+  if star is some(index) { return :star(index) }
+  bone = try scene.bones.min_by(it => distance_to(it, point).ordered_bits())
+  if distance_to(bone, point) <= leeway { :branch(bone.branch) } else { none }
+}
+
+// This leaves out the very ends of the bone, which it shares with its neighbors.
+fn distance_to(bone: Bone, point: Vector) -> F64 {
+  offset = (point - bone.foot.toward(bone.end, 0.5)).rotated(-(bone.end - bone.foot).angle())
+  max(0.0, offset.x.abs() - 0.4).hypot(offset.y)
+}
