@@ -44,3 +44,6 @@ h1 { margin: 0; color: var(--gold); font-size: 1.45rem; font-weight: 400; letter
 .stage { grid-area: stage }
 .stage > [role=tabpanel] { height: 100%; margin: 0; padding: 0; display: grid; grid-template: minmax(0, 1fr) auto / minmax(0, 1fr) }
 
+
+/* Toasts go at the top, clear of the main button. */
+.toasts { --toasts-inset: 4rem 1rem auto auto }

@@ -1,10 +1,12 @@
 import widgets/shortcuts
 import widgets/tabs
+import widgets/toasts
 import widgets/tooltips
 import ./game
 import ./views/editor { Editor }
 import ./views/narrator { Narrator }
 import ./views/night { Night }
+import ./views/share { Share }
 import ./views/years { Years }
 
 type Shortcut = undo | redo
@@ -25,9 +27,10 @@ view Page() {
   var listener = shortcuts.Listener()
 
   <div class="page dark" on.keydown={if @listener.press(event, commands) is some(id) { run(id) }}>
-    <header><h1>"Antlers to Hold the Sky"</h1><Years/></header>
+    <header><h1>"Antlers to Hold the Sky"</h1><Years/><Share/></header>
     <main class="stage"><tabs.Panel id="years"><Night/><Narrator/></tabs.Panel></main>
     <Editor/>
+    <toasts.ToastList/>
     <tooltips.Tooltips/>
   </div>
 }

@@ -1,6 +1,8 @@
 // The autumn that's being played, the player's rules, and the trial that follows from them.
 import extra/sortable
 import extra/undo
+import widgets/toasts
+import ./links
 import ./model/autumns { autumns }
 import ./model/patterns
 import ./model/revising { Revision }
@@ -16,6 +18,16 @@ pub var history = undo.History<List<Rule>>.new()
 var last_slider: Text? = none
 
 pub live trial = Trial(autumns[@year], @rules)
+
+// A link's rules aren't saved over the player's own until they're changed, and Undo goes back.
+task open_link {
+  if links.from_address() is some(shared) {
+    @year = shared.year
+    if shared.rules != @rules { @history.record(replace(edit @rules, shared.rules)) }
+  } else if links.is_in_address() {
+    toasts.show("That link is damaged, so here are your own rules.", kind: :warning)
+  }
+}
 
 // The rules carry over from one autumn to the next.
 pub fn go_to(chosen: Int) {
@@ -61,6 +73,7 @@ pub fn redo_change() {
 fn after_change() {
   @last_slider = none
   playback.close()
+  links.clear_address()
   saved.keep_draft(@year, @rules)
 }
 
