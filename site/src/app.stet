@@ -4,6 +4,7 @@ import widgets/toasts
 import widgets/tooltips
 import ./game
 import ./views/editor { Editor }
+import ./views/help { Help }
 import ./views/narrator { Narrator }
 import ./views/night { Night }
 import ./views/share { Share }
@@ -27,7 +28,7 @@ view Page() {
   var listener = shortcuts.Listener()
 
   <div class="page dark" on.keydown={if @listener.press(event, commands) is some(id) { run(id) }}>
-    <header><h1>"Antlers to Hold the Sky"</h1><Years/><Share/></header>
+    <header><h1>"Antlers to Hold the Sky"</h1><Years/><Help/><Share/></header>
     <main class="stage"><tabs.Panel id="years"><Night/><Narrator/></tabs.Panel></main>
     <Editor/>
     <toasts.ToastList/>

@@ -27,6 +27,7 @@ pub fn paint(pen: Pen, scene: Scene, size: Vector, density: F64) {
   // Text is drawn in pixels, since a font that's a fraction of a unit high comes out blurred.
   pen.set_transform(density, 0, 0, density, 0, 0)
   paint_weights(pen, scene, size)
+  if scene.has_ruler { paint_ruler(pen, scene.camera, size) }
   if scene.callout is some(callout) {
     effects.paint_callout(pen, callout.text, scene.camera.to_canvas(callout.place, size))
   }
@@ -48,5 +49,18 @@ fn paint_weights(pen: Pen, scene: Scene, size: Vector) {
     place = scene.camera.to_canvas(light.place, size)
     pen.font = "bold {height.to_fixed(1)}px system-ui, sans-serif"
     pen.fill_text("{light.weight}", place.x, place.y + height * 0.06)
+  }
+}
+
+// Heights in hands, up the right edge.
+fn paint_ruler(pen: Pen, camera: Camera, size: Vector) {
+  pen.font = "11px system-ui, sans-serif"
+  pen.text_align = :right
+  pen.fill_style = "rgb(214 220 255 / 0.7)"
+  for height in 0..=14 {
+    y = camera.to_canvas(Vector { y: -F64(height) }, size).y
+    tick = if height % 2 == 0 { 8.0 } else { 4.0 }
+    pen.fill_rect(size.x - tick, y - 0.5, tick, 1)
+    if height % 2 == 0 { pen.fill_text(if height == 14 { "14 hands" } else { "{height}" }, size.x - 12.0, y) }
   }
 }

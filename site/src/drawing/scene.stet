@@ -36,6 +36,8 @@ pub data Scene {
   figure: List<List<Int>>,
   // What has broken off, and is falling or lies in the grass.
   debris: List<Bone> = [],
+  // Whether heights are marked, as they are while the rules are being written.
+  has_ruler: Bool = false,
   burst: Burst? = none,
   callout: Callout? = none,
   camera: Camera = Camera {},

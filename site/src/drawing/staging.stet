@@ -25,9 +25,11 @@ pub fn waiting(trial: Trial) -> Scene {
   Scene { bones: pose.growing(trial.growth, 1.0), lights, figure: trial.autumn.figure }
 }
 
-// The waiting scene, with the branches that a rule grew or thickened picked out in amber.
-pub fn spotlit(trial: Trial, rule: Int?) -> Scene {
+// The waiting scene as it's shown while rules are written. The branches that `rule` grew or
+// thickened are picked out in amber.
+pub fn drafting(trial: Trial, rule: Int?) -> Scene {
   var scene = waiting(trial)
+  scene.has_ruler = true
   if rule is none { return scene }
   for outlay in trial.growth.outlays {
     if outlay.rule == rule { scene.bones[outlay.branch].color = amber }

@@ -21,7 +21,7 @@ var spotlit_rule: Int? = none
 
 live scene = match playback.cue {
   some(cue) => staging.replaying(game.trial, cue)
-  none => staging.spotlit(game.trial, @spotlit_rule)
+  none => staging.drafting(game.trial, @spotlit_rule)
 }
 
 live subject: Subject? = if @pointer is some(pixel) and not playback.is_playing {

@@ -1,0 +1,74 @@
+import icons { Icon }
+import widgets/dialog
+
+pub view Help() {
+  var is_open = false
+
+  <button class="ghost small" aria-label="How to play" on.click={@is_open = true}>
+    <Icon name={icons.circle_question_mark}/>
+    <span class="wide-only">"How to play"</span>
+  </button>
+  if @is_open {
+    <dialog.Sheet side={:right} class="help" aria-label="How to play" on.close={@is_open = false}>
+      <header>
+        <h2>"How to play"</h2>
+        <button class="ghost icon" aria-label="Close" on.click={@is_open = false}>
+          <Icon name={icons.x}/>
+        </button>
+      </header>
+      <p>
+        "Write rules that put a tip under every star, on branches strong enough to bear them. "
+        "Point at any branch or star to see its figures."
+      </p>
+      <Laws/>
+      <Glossary/>
+    </dialog.Sheet>
+  }
+}
+
+view Laws() {
+  <h3>"Growing"</h3>
+  <p>
+    "Antlers grow in rounds. Each tip follows the first rule that fits it and can be carried out, "
+    "and rests if there’s none. To extend or bend is to grow one hand, which costs its girth in "
+    "bone. To thicken costs one unit, and adds one to the girth of the tip and of what grows from "
+    "it, up to 8. Growth stops when the bone runs out."
+  </p>
+  <p>
+    "A fork in two makes both arms one girth thinner. A tine has half the girth, rounded up, and "
+    "leaves the branch that it comes from as thick as before."
+  </p>
+  <h3>"Bearing"</h3>
+  <p>
+    "Each star rests on the nearest tip in the half circle beneath it, and the number on it is its "
+    "weight in stones. It bends every branch down to the skull, by its weight times its sideways "
+    "distance. A branch’s strength is 3 × girth × girth."
+  </p>
+  <h3>"Breaking"</h3>
+  <p>
+    "The most overloaded branch breaks, and takes all that grew from it. Its stars slip to other "
+    "tips within reach, or fall. The sky is held if every star has a tip at the end."
+  </p>
+}
+
+view Glossary() {
+  <h3>"Words in the rules"</h3>
+  <dl>
+    <dt>"Length"</dt>
+    <dd>"Hands grown since the last fork."</dd>
+    <dt>"Forks"</dt>
+    <dd>"How many times the tip has turned off at a fork."</dd>
+    <dt>"Main beam"</dt>
+    <dd>"The line from the skull that has never turned off. A fork in two ends it."</dd>
+    <dt>"Inner, outer"</dt>
+    <dd>"The way that the tip last turned off."</dd>
+    <dt>"Height"</dt>
+    <dd>"Hands above the skull."</dd>
+    <dt>"Spread"</dt>
+    <dd>"Hands to either side of the skull."</dd>
+    <dt>"Lean"</dt>
+    <dd>"Degrees from straight up."</dd>
+    <dt>"Loose star"</dt>
+    <dd>"One with no tip within reach. It’s drawn in blue."</dd>
+  </dl>
+}
