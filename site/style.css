@@ -18,6 +18,7 @@
   display: grid;
   grid-template: "header header" auto "editor stage" minmax(0, 1fr) / 29rem minmax(0, 1fr);
   height: 100dvh;
+  min-height: 30rem;
   background: var(--night);
   --background: var(--night);
   --popover: var(--raised);
@@ -47,3 +48,12 @@ h1 { margin: 0; color: var(--gold); font-size: 1.45rem; font-weight: 400; letter
 
 /* Toasts go at the top, clear of the main button. */
 .toasts { --toasts-inset: 4rem 1rem auto auto }
+
+/* On a narrow screen the page scrolls, and the picture stays in view above the rules. */
+@media (width < 60rem) {
+  :root { --picture-height: min(100vw, 44svh); scroll-padding-top: var(--picture-height) }
+  .page { display: block; height: auto; min-height: 100dvh }
+  .page > header { gap: 0; padding-block: 0.4rem 0 }
+  h1 { flex: 1; font-size: 1.25rem }
+  .stage, .stage > [role=tabpanel] { display: contents }
+}

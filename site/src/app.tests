@@ -1,9 +1,30 @@
 import test_tabs { css, open_tab }
+import ./helpers { settle }
 
-test "the sky is painted darker overhead than at the horizon" with test_tabs {
+with test_tabs
+
+test "the sky is painted darker overhead than at the horizon" {
   tab = open_tab("/")
   box = tab.bounding_box(css("canvas"))
   overhead = tab.color_at(css("canvas"), 5.0, 5.0)
   horizon = tab.color_at(css("canvas"), box.width * 0.4, box.height * 0.68)
   expect overhead.a == 255 and overhead.r < 30 and horizon.r > 120
+}
+
+test "the page fits a phone, and the picture stays in view above the last rule" {
+  tab = open_tab("/")
+  tab.resize(360, 700)
+  settle(tab)
+  expect not tab.overflows_horizontally(css("html"))
+  tab.click("Add a rule")
+  picture = tab.bounding_box(css("canvas"))
+  expect picture.y == 0.0 and picture.height > 250.0
+  expect not picture.overlaps(tab.bounding_box("Rule 6, move"))
+}
+
+test "random use never breaks the page" {
+  set_time_limit(2m)
+  tab = open_tab("/")
+  tab.set_frame_rate(4)
+  tab.run_random_steps(60)
 }

@@ -45,7 +45,7 @@ fn paint_weights(pen: Pen, scene: Scene, size: Vector) {
   pen.text_baseline = :middle
   pen.fill_style = "#2a1c3c"
   for light in scene.lights {
-    height = 1.5 * star_radius(light.weight) * scene.camera.scale(size)
+    height = max(9.0, 1.5 * star_radius(light.weight) * scene.camera.scale(size))
     place = scene.camera.to_canvas(light.place, size)
     pen.font = "bold {height.to_fixed(1)}px system-ui, sans-serif"
     pen.fill_text("{light.weight}", place.x, place.y + height * 0.06)
@@ -61,6 +61,8 @@ fn paint_ruler(pen: Pen, camera: Camera, size: Vector) {
     y = camera.to_canvas(Vector { y: -F64(height) }, size).y
     tick = if height % 2 == 0 { 8.0 } else { 4.0 }
     pen.fill_rect(size.x - tick, y - 0.5, tick, 1)
-    if height % 2 == 0 { pen.fill_text(if height == 14 { "14 hands" } else { "{height}" }, size.x - 12.0, y) }
+    if height % 2 == 0 {
+      pen.fill_text(if height == 14 { "14 hands" } else { "{height}" }, size.x - 12.0, y)
+    }
   }
 }

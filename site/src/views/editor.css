@@ -28,3 +28,7 @@
 .rules :global(li:is(:hover, :focus-within)) { border-color: #5a5f9a }
 
 footer { display: flex; flex-wrap: wrap; gap: 0.4rem; padding: 0.6rem 1rem; border-top: 1px solid var(--line) }
+
+@media (width < 60rem) {
+  .editor { border: 0; border-top: 1px solid var(--line) }
+}

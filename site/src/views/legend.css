@@ -15,3 +15,8 @@
 
 figcaption { grid-column: 1 / -1; margin: 0; font-size: inherit }
 span { border-top: 5px solid; text-align: center }
+
+@media (width < 40rem) {
+  .legend { grid-template-columns: repeat(6, 1.9rem); padding: 0.3rem 0.4rem 0.1rem; font-size: 0.6rem }
+  figcaption { display: none }
+}

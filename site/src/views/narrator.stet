@@ -29,6 +29,7 @@ pub view Narrator() {
       </p>
     </div>
     if playback.time is some(time) {
+      <Controls time={time}/>
       <div class="onward">
         if playback.is_ending {
           <button on.click={close()}>"Lift the sky"</button>
@@ -39,7 +40,6 @@ pub view Narrator() {
           <button on.click={playback.skip_to_end()}>"Skip to the end"</button>
         }
       </div>
-      <Controls time={time}/>
     } else {
       <button id="settle" class="primary settle" on.click={playback.start()}>
         <Icon name={icons.sparkles}/>

@@ -17,3 +17,7 @@ canvas { position: absolute; width: 100%; height: 100% }
 .note.above { translate: 0 calc(-100% - 1.5rem) }
 .note strong { color: var(--gold) }
 .note p { margin: 0 }
+
+@media (width < 60rem) {
+  .night { position: sticky; top: 0; z-index: 2; height: var(--picture-height) }
+}

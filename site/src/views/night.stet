@@ -11,6 +11,7 @@ import ./legend { Legend }
 
 // A denser canvas costs more than it's worth.
 const max_density = 2.0
+const room_for_card = 140.0
 
 // These two are in the page's pixels.
 var size = Vector {}
@@ -73,13 +74,13 @@ pub view Night() {
   </div>
 }
 
-// The card goes on the side of the pointer that has more room.
+// The card goes below the pointer if it fits, where it hides less of the antlers.
 view Card(subject: Subject, pointer: Vector) {
   live note = notes.describe(game.trial, game.rules, playback.cue?.event, subject)
 
   <div
     class="note"
-    class.above={pointer.y > @size.y / 2.0}
+    class.above={pointer.y > @size.y - room_for_card}
     style.--x="{pointer.x}px"
     style.top="{pointer.y}px"
   >

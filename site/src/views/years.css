@@ -5,3 +5,12 @@
 .award small { color: inherit }
 .thrifty { color: var(--gold) }
 .thrifty :global(svg) { fill: currentcolor }
+
+@media (width < 75rem) {
+  .award small { display: none }
+}
+
+@media (width < 60rem) {
+  .years { order: 1; flex-basis: 100%; gap: 0.7rem }
+  .years :global([role=tab]) { font-size: 0.95rem }
+}
