@@ -16,7 +16,9 @@ pub fn strength(branch: Branch) -> Int { 3 * branch.shoot.girth * branch.shoot.g
 // The bending at a branch's foot, as a percentage of its strength. It's rounded up, so that a
 // branch that's even slightly overloaded is above 100.
 pub fn strain(branch: Branch, load: Load) -> Int {
-  claim (result > 100) == (load.turning.abs() > strength(branch) * hand)
+  spec limit = 3 * branch.shoot.girth * branch.shoot.girth * hand
+  claim (result > 100) == (load.turning.abs() > limit)
+  claim (result - 1) * limit < 100 * load.turning.abs() <= result * limit
 
   load.turning.abs().ceil_div(strength(branch))
 }

@@ -10,28 +10,31 @@ pub data Star { name: Text, place: Point, weight: u8 }
 
 // A star only ever sinks, so its reach is the half of a circle that lies beneath it.
 pub fn Star.can_reach(self, point: Point) -> Bool {
-  claim if result {
-    point.y <= @place.y and (point.x - @place.x).abs() <= 2 * hand
-  }
+  claim result == is_within_reach(self, point)
 
   point.y <= @place.y and @place.distance_squared(point) <= reach * reach
+}
+
+// The claims do their own measuring, so that a slip in the code's can't hide in them too.
+spec fn gap_squared(star: Star, point: Point) -> Int {
+  (across, down) = (star.place.x - point.x, star.place.y - point.y)
+  across * across + down * down
+}
+
+spec fn is_within_reach(star: Star, point: Point) -> Bool {
+  point.y <= star.place.y and gap_squared(star, point) <= 200 * 200
 }
 
 // `perch` is the nearest of `tips` that's within reach, or none if the star can reach none of them.
 pub spec fn is_perch(antlers: Antlers, tips: [Int], star: Star, perch: Int?) -> Bool {
   if tips.any(tip => not (0 <= tip < antlers.branches.size)) { return false }
-  match perch {
-    none => tips.all(tip => not star.can_reach(antlers.branches[tip].end))
-    some(chosen) => {
-      if not tips.has(chosen) { return false }
-      point = antlers.branches[chosen].end
-      star.can_reach(point) and tips.all(tip => {
-        other = antlers.branches[tip].end
-        not star.can_reach(other)
-          or star.place.distance_squared(point) <= star.place.distance_squared(other)
-      })
-    }
-  }
+  chosen = perch else return tips.all(tip => not is_within_reach(star, antlers.branches[tip].end))
+  if not tips.has(chosen) { return false }
+  point = antlers.branches[chosen].end
+  is_within_reach(star, point) and tips.all(tip => {
+    other = antlers.branches[tip].end
+    not is_within_reach(star, other) or gap_squared(star, point) <= gap_squared(star, other)
+  })
 }
 
 // The tip that this star comes to rest on. Of two that are as near, it takes the first.
