@@ -19,7 +19,7 @@ var last_slider: Text? = none
 
 pub live trial = Trial(autumns[@year], @rules)
 
-// A link's rules aren't saved over the player's own until they're changed, and Undo goes back.
+// A link isn't saved over the player's own draft until they change something, and Undo goes back.
 task open_link {
   if links.from_address() is some(shared) {
     @year = shared.year

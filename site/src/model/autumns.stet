@@ -20,8 +20,8 @@ fn star(name: Str, across: Int, up: Int, weight: u8) -> Star {
 
 const crown = Autumn {
   constellation: "The Crown",
-  tale: "The sky sinks a little every autumn, and one stag means to hold it up. His rules "
-    + "reach all six stars, but will the bone bear them?",
+  tale: "The sky sinks a little every autumn, and one stag means to hold it up. Let it settle on "
+    + "his antlers, see what gives way, and mend his rules.",
   ration: 200,
   thrifty: 120,
   stars: [

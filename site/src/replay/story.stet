@@ -106,13 +106,14 @@ fn praise(trial: Trial) -> Text {
   "A thrifty stag could do it with {trial.autumn.thrifty}."
 }
 
+// A crack whose stars all found other tips isn't what lost the sky.
 fn advice(trial: Trial) -> Text {
-  if trial.crack_count() > 0 {
+  if trial.last_stage().held_count() < trial.stages[0].held_count() {
     "The {place_of(trial, trial.crack(0))} gave way first. Try more girth there."
   } else if trial.bone_used() == trial.autumn.ration {
-    "The bone ran out with stars still loose. Try fewer forks, or less girth."
+    "The bone ran out with stars still loose. Try fewer forks, less girth or sharper bends."
   } else {
-    "Nothing broke, and there’s bone to spare. Try growing more tips toward the loose stars."
+    "There’s bone to spare. Try growing more tips toward the loose stars."
   }
 }
 

@@ -1,3 +1,6 @@
+import ../model/autumns { Autumn }
+import ../model/notation
+import ../model/stars { star_at }
 import ../model/trial { forked_trial, spikes }
 
 fn told(trial: Trial, event: Event) -> Text {
@@ -33,6 +36,17 @@ test "a star that slips to another tip is still held" {
   expect caption(trial, :falling(0)).text
     == "1 hand of antler breaks away. Lone slips to another tip."
   expect caption(trial, :ending).title == "The Test is held"
+}
+
+test "the advice is about reach when no star was lost to a crack" {
+  expect caption(spikes(1, 1), :ending).text
+    == "1 of 3 stars fell. There’s bone to spare. Try growing more tips toward the loose stars."
+  autumn = forked_trial().autumn
+  stars = autumn.stars + [star_at(0, 900)]
+  trial =
+    Trial(Autumn { ..autumn, stars }, notation.read("if thinner 2 then thicken, fork 32") else [])
+  expect trial.crack_count() == 1
+  expect caption(trial, :ending).text.starts_with("1 of 2 stars fell. The bone ran out")
 }
 
 expect listed(["A", "B", "C"]) == "A, B and C"
