@@ -42,6 +42,28 @@ test "each test stops a straight antler where it should" {
   expect right_side(grown(text, 100, stars: [star_at(500, 500)])).size == hands
 }
 
+test "with no stars and no test of sides, the antlers are mirror images" (
+  sketches: List<RuleSketch>,
+) {
+  rules =
+    rules_from(sketches).filter(rule => rule.conditions.all(it => it.test is not :left | :right))
+  expect_mirrored(grow(rules, [], 120))
+}
+
+test "spread and lean are measured alike on both sides" {
+  expect_mirrored(
+    grown(each("if wider 2 then rest, extend", "if leaning 70 then rest, bend_out 10"), 50)
+  )
+}
+
+// The last round is left out, since the bone may have run out partway through it.
+fn expect_mirrored(growth: Growth) {
+  ends = growth.outlays
+    .filter(outlay => outlay.round < growth.round_count() - 1)
+    .map(outlay => growth.antlers.branches[outlay.branch].end)
+  expect ends.map(end => (end.x, end.y)).sorted() == ends.map(end => (-end.x, end.y)).sorted()
+}
+
 test "tests of forks tell a beam from its tines" {
   expect right_side(grown("if fewer 2 then fork 10", 100)).size == 7
   expect right_side(grown("if forked 1 then rest, fork 10", 100)).size == 3

@@ -41,6 +41,18 @@ test "after a collapse the antlers are gone, and the stars lie in the grass" {
   expect is_frosty(color_at(tab, 8.26, -9.53))
 }
 
+test "a star's reach is shaded out to two hands" {
+  tab = open_tab("/")
+  expect color_at(tab, 9.55, 9.0).r >= color_at(tab, 9.95, 9.0).r + 10
+}
+
+test "the key to the colors comes with the weight" {
+  tab = open_tab("/")
+  expect tab.count(css(".legend")) == 0
+  settle(tab)
+  expect tab.texts(css(".legend span")) == ["0%", "25%", "50%", "75%", "100%", "breaks"]
+}
+
 fn note_at(tab: BrowserTab, across: F64, up: F64) -> List<Text> {
   (x, y) = pixel(tab, across, up)
   tab.point_at(css("canvas"), x, y)
