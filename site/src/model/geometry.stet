@@ -25,7 +25,10 @@ pub fn normalized(heading: Int) -> Int { (heading + 180).floor_mod(360) - 180 }
 
 // Turns the short way round toward `goal`, by no more than `limit` degrees.
 pub fn turned_toward(heading: Int, goal: Int, limit: Int) -> Int {
-  heading + max(-limit, min(limit, normalized(goal - heading)))
+  // Straight away from the goal both ways are as short, and mirror images must choose opposite
+  // ones.
+  turn = if goal < heading { -normalized(heading - goal) } else { normalized(goal - heading) }
+  heading + max(-limit, min(limit, turn))
 }
 
 // Halves round away from zero, which keeps the two antlers exact mirror images.
@@ -35,4 +38,5 @@ expect Point { x: 10, y: 0 }.step(30) == Point { x: 60, y: 87 }
 expect Point { x: -10, y: 0 }.step(-30) == Point { x: -60, y: 87 }
 expect Point { x: 0, y: 0 }.heading_to(Point { x: -50, y: 50 }) == -45
 expect turned_toward(40, 0, 15) == 25 and turned_toward(10, 0, 15) == 0
+expect turned_toward(180, 0, 15) == -turned_toward(-180, 0, 15)
 expect normalized(turned_toward(170, -170, 15)) == -175
