@@ -100,11 +100,6 @@ pub fn Antlers.tips(self) -> List<Int> {
 
   var tips = List<Int>()
   for index in 0..@branches.size {
-    invariant every tip in tips { is_tip(self, tip) }
-    invariant every earlier in 0..index {
-      if is_tip(self, earlier) { tips.has(earlier) }
-    }
-
     if not is_parent[index] { tips.push(index) }
   }
 

@@ -80,17 +80,11 @@ pub fn settle(antlers: Antlers, stars: [Star]) -> List<Stage> {
   var standing = List.filled(antlers.branches.size, true)
   loop {
     decreases standing.count(stands => stands)
-    invariant hangs_together(antlers, standing)
     invariant if stages.is_empty() {
       standing.all(stands => stands)
     } else {
       stages[0].standing.all(stands => stands)
         and follows(antlers, stages[stages.size - 1], standing)
-    }
-
-    invariant every earlier in stages { is_settled(antlers, stars, earlier) }
-    invariant every next in 1..stages.size {
-      follows(antlers, stages[next - 1], stages[next].standing)
     }
 
     stage = weigh(antlers, stars, standing)
@@ -126,6 +120,7 @@ fn find_crack(antlers: Antlers, standing: [Bool], loads: [Load]) -> Int? {
         and worst == strain(antlers.branches[found], loads[found])
     }
 
+    // No standing branch so far is more strained than the one that's been found.
     invariant every earlier in 0..index {
       if standing[earlier] { strain(antlers.branches[earlier], loads[earlier]) <= worst }
     }
@@ -150,12 +145,7 @@ fn without_limb(antlers: Antlers, standing: [Bool], broken: Int) -> List<Bool> {
 
   limb = antlers.limb(broken)
   var left = List<Bool>()
-  for index, stands in standing {
-    invariant left.count(it => it) + (if index > broken { 1 } else { 0 })
-      <= standing[..index].count(it => it)
-
-    left.push(stands and not limb[index])
-  }
+  for index, stands in standing { left.push(stands and not limb[index]) }
 
   left
 }

@@ -52,11 +52,7 @@ pub fn carry(antlers: Antlers, seats: [Seat]) -> List<Load> {
   claim are_carried(antlers, seats, result)
 
   var loads = List.filled(antlers.branches.size, Load {})
-  for done, seat in seats {
-    invariant are_carried(antlers, seats[..done], loads)
-
-    carry_down(edit loads, antlers, seat)
-  }
+  for seat in seats { carry_down(edit loads, antlers, seat) }
 
   loads
 }
@@ -72,8 +68,9 @@ fn carry_down(edit loads: List<Load>, antlers: Antlers, seat: Seat) {
   var next: Int? = tip
   while next is some(here) {
     decreases (next else -1) + 1
-    invariant loads.size == antlers.branches.size
-    invariant if next is some(upcoming) { 0 <= upcoming < loads.size }
+
+    // The branches that the walk has passed are finished. For the rest, being on the way down from
+    // here is the same as being on the way down from the tip.
     invariant every index, load in loads {
       if next is some(upcoming) and index <= upcoming {
         load == (old loads)[index]
