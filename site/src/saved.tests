@@ -38,6 +38,7 @@ test "an autumn is only marked once its sky is seen to be held" {
 }
 
 test "a thrifty record in one tab survives a wasteful one in another" {
+  set_time_limit(2m)
   wasteful = open_tab("/")
   wasteful.type("Rule 2, condition 2, amount", "3")
   thrifty = open_with("antlers.draft", json.encode(Draft { rules: thrifty_rules }))

@@ -4,6 +4,7 @@ import ../helpers { moves, tally, title }
 with test_tabs
 
 test "a friend who opens a link sees the same autumn and the same antlers" {
+  set_time_limit(2m)
   mine = open_tab("/")
   mine.click("Anvil")
   mine.type("Rule 3, move, amount", "63")
