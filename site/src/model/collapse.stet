@@ -18,7 +18,11 @@ pub data Stage {
   crack: Int?,
 }
 
-pub fn Stage.held_count(self) -> Int { @seats.count(seat => seat.tip is not none) }
+pub fn Stage.held_count(self) -> Int {
+  claim result + @seats.count(seat => seat.tip is none) == @seats.size
+
+  @seats.count(seat => seat.tip is not none)
+}
 
 // Every star is on the nearest standing tip within reach, and its weight is carried down.
 spec fn is_settled(antlers: Antlers, stars: [Star], stage: Stage) -> Bool {
@@ -66,15 +70,20 @@ spec fn hangs_together(antlers: Antlers, standing: [Bool]) -> Bool {
   }
 }
 
-// Every stage, from the whole antlers to the first in which nothing breaks.
+// These are all the stages, from the whole antlers to the first in which nothing breaks.
+pub spec fn is_collapse(antlers: Antlers, stars: [Star], stages: [Stage]) -> Bool {
+  stages.size >= 1
+    and stages[0].standing.all(stands => stands)
+    and stages[stages.size - 1].crack is none
+    and (every stage in stages { is_settled(antlers, stars, stage) })
+    and (every stage in stages { is_worst(antlers, stage.standing, stage.loads, stage.crack) })
+    and (every next in 1..stages.size { follows(antlers, stages[next - 1], stages[next].standing) })
+    and (every stage in stages { hangs_together(antlers, stage.standing) })
+}
+
 pub fn settle(antlers: Antlers, stars: [Star]) -> List<Stage> {
   claim terminates
-  claim result.size >= 1 and result[0].standing.all(stands => stands)
-  claim result[result.size - 1].crack is none
-  claim every stage in result { is_settled(antlers, stars, stage) }
-  claim every stage in result { is_worst(antlers, stage.standing, stage.loads, stage.crack) }
-  claim every next in 1..result.size { follows(antlers, result[next - 1], result[next].standing) }
-  claim every stage in result { hangs_together(antlers, stage.standing) }
+  claim is_collapse(antlers, stars, result)
 
   var stages = List<Stage>()
   var standing = List.filled(antlers.branches.size, true)

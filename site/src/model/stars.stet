@@ -21,7 +21,7 @@ spec fn gap_squared(star: Star, point: Point) -> Int {
   across * across + down * down
 }
 
-spec fn is_within_reach(star: Star, point: Point) -> Bool {
+pub spec fn is_within_reach(star: Star, point: Point) -> Bool {
   point.y <= star.place.y and gap_squared(star, point) <= 200 * 200
 }
 

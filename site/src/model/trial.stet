@@ -1,10 +1,11 @@
 // One set of rules, tried against one autumn's sky.
-import ./antlers { Branch }
+import ./antlers { Branch, is_tip }
 import ./autumns { Autumn }
-import ./collapse { Stage, settle }
+import ./collapse { Stage, is_collapse, settle }
 import ./growth { Growth, grow }
 import ./loads
 import ./rules { Rule }
+import ./stars { is_within_reach }
 
 pub type Trial {
   pub readonly autumn: Autumn,
@@ -13,24 +14,60 @@ pub type Trial {
 }
   claim @stages.size >= 1
   claim @growth.antlers.ration == @autumn.ration
+  // The page shows nothing but Trials, so this carries the rules of stars, weight and breaks to it.
+  claim is_collapse(@growth.antlers, @autumn.stars, @stages)
 
 pub fn Trial.new(autumn: Autumn, rules: [Rule]) -> Trial {
+  claim result.autumn == autumn
+  claim result.growth == grow(rules, autumn.stars, autumn.ration)
+
   growth = grow(rules, autumn.stars, autumn.ration)
   stages = settle(growth.antlers, autumn.stars)
   Trial { autumn, growth, stages }
 }
 
 pub fn Trial.branches(self) -> [Branch] { @growth.antlers.branches }
-pub fn Trial.bone_used(self) -> Int { @growth.antlers.bone_used() }
 pub fn Trial.last_stage(self) -> read Stage { @stages[@stages.size - 1] }
-pub fn Trial.crack_count(self) -> Int { @stages.size - 1 }
-pub fn Trial.is_held(self) -> Bool { @last_stage().held_count() == @autumn.stars.size }
+
+pub fn Trial.bone_used(self) -> Int {
+  claim result == @growth.antlers.branches.sum(branch => branch.shoot.girth)
+  claim result <= @autumn.ration
+
+  @growth.antlers.bone_used()
+}
+
+pub fn Trial.crack_count(self) -> Int {
+  claim 0 <= result < @stages.size
+  claim every index, stage in @stages { (stage.crack is not none) == (index < result) }
+
+  @stages.size - 1
+}
+
+pub fn Trial.is_held(self) -> Bool {
+  spec antlers = @growth.antlers
+  spec standing = @stages[@stages.size - 1].standing
+  claim result == every seat in @stages[@stages.size - 1].seats { seat.tip is not none }
+
+  // The player is neither denied a sky nor given one: it's held exactly if the antlers that are
+  // left have a tip within reach of each of the autumn's stars.
+  claim result == every star in @autumn.stars {
+    any tip, branch in antlers.branches {
+      is_tip(antlers, tip) and standing[tip] and is_within_reach(star, branch.end)
+    }
+  }
+
+  @last_stage().held_count() == @autumn.stars.size
+}
 
 pub fn Trial.strain(self, stage: Int, branch: Int) -> Int {
+  claim result == loads.strain(@growth.antlers.branches[branch], @stages[stage].loads[branch])
+
   loads.strain(@branches()[branch], @stages[stage].loads[branch])
 }
 
 // The branch that breaks at the end of a stage, which mustn't be the last.
 pub fn Trial.crack(self, stage: Int) -> Int {
+  claim @stages[stage].crack == result
+
   @stages[stage].crack else panic("nothing breaks in the last stage")
 }

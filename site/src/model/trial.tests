@@ -1,3 +1,4 @@
+import ./autumns { autumns }
 import ./geometry { Point }
 import ./notation
 import ./stars { Star }
@@ -42,4 +43,23 @@ pub fn forked_trial() -> Trial {
 test "the sky is held if every star has a tip at the end, even after a crack" {
   trial = forked_trial()
   expect trial.crack_count() == 1 and trial.is_held()
+}
+
+pub fn tried(year: Int, rules: Str) -> Trial {
+  Trial(autumns[year], notation.read(rules) else panic("bad rules"))
+}
+
+pub const eight_cracks =
+  "if perch then rest, if beam and thinner 3 then thicken, if longer 2 and fewer 2 then fork 30, "
+    + "seek 45"
+
+test "in a long collapse, each crack takes its own limb and no other's" {
+  trial = tried(5, eight_cracks)
+  expect trial.crack_count() == 8
+  for stage in 0..8 {
+    limb = trial.growth.antlers.limb(trial.crack(stage))
+    for index, stood in trial.stages[stage].standing {
+      expect trial.stages[stage + 1].standing[index] == (stood and not limb[index])
+    }
+  }
 }
