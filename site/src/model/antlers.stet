@@ -82,8 +82,15 @@ pub spec fn is_tip(antlers: Antlers, index: Int) -> Bool {
   0 <= index < antlers.branches.size and antlers.branches.all(branch => branch.parent != index)
 }
 
-// The tips' positions in `branches`, oldest first.
+pub spec fn is_oldest_first(positions: [Int]) -> Bool {
+  every later in 0..positions.size {
+    every earlier in 0..later { positions[earlier] < positions[later] }
+  }
+}
+
+// The tips' positions in `branches`.
 pub fn Antlers.tips(self) -> List<Int> {
+  claim is_oldest_first(result)
   claim every tip in result { is_tip(self, tip) }
   claim every index in 0..@branches.size {
     if is_tip(self, index) { result.has(index) }

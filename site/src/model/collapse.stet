@@ -38,8 +38,8 @@ spec fn is_settled(antlers: Antlers, stars: [Star], stage: Stage) -> Bool {
     and are_carried(antlers, stage.seats, stage.loads)
 }
 
-// `crack` is overloaded and no standing branch is more strained, or it's none and all can bear
-// their loads.
+// `crack` is overloaded, no standing branch is more strained, and no older one is as strained. Or
+// it's none, and all can bear their loads.
 spec fn is_worst(antlers: Antlers, standing: [Bool], loads: [Load], crack: Int?) -> Bool {
   limit = match crack {
     none => 100
@@ -51,7 +51,10 @@ spec fn is_worst(antlers: Antlers, standing: [Bool], loads: [Load], crack: Int?)
   }
 
   every index, stands in standing {
-    if stands { strain(antlers.branches[index], loads[index]) <= limit }
+    if stands {
+      percent = strain(antlers.branches[index], loads[index])
+      percent < limit or percent == limit and index >= (crack else 0)
+    }
   }
 }
 
@@ -114,7 +117,6 @@ fn weigh(antlers: Antlers, stars: [Star], standing: [Bool]) -> Stage {
   Stage { standing, tips, seats, loads, crack: find_crack(antlers, standing, loads) }
 }
 
-// Of branches that are equally strained, the oldest breaks.
 fn find_crack(antlers: Antlers, standing: [Bool], loads: [Load]) -> Int? {
   require standing.size == antlers.branches.size and loads.size == standing.size
   claim is_worst(antlers, standing, loads, result)
@@ -129,9 +131,12 @@ fn find_crack(antlers: Antlers, standing: [Bool], loads: [Load]) -> Int? {
         and worst == strain(antlers.branches[found], loads[found])
     }
 
-    // No standing branch so far is more strained than the one that's been found.
+    // No standing branch so far would break before the one that's been found.
     invariant every earlier in 0..index {
-      if standing[earlier] { strain(antlers.branches[earlier], loads[earlier]) <= worst }
+      if standing[earlier] {
+        percent = strain(antlers.branches[earlier], loads[earlier])
+        percent < worst or percent == worst and earlier >= (crack else 0)
+      }
     }
 
     if standing[index] and strain(branch, loads[index]) > worst {
@@ -157,4 +162,23 @@ fn without_limb(antlers: Antlers, standing: [Bool], broken: Int) -> List<Bool> {
   for index, stands in standing { left.push(stands and not limb[index]) }
 
   left
+}
+
+// A crack never costs a star whose own tip is still standing, or even moves it. Nor does it bring
+// back one that has fallen.
+pub proof fn spares_other_stars(
+  antlers: Antlers,
+  stars: [Star],
+  before: Stage,
+  after: Stage,
+  star: Int,
+) {
+  require is_settled(antlers, stars, before) and is_settled(antlers, stars, after)
+  require follows(antlers, before, after.standing) and 0 <= star < stars.size
+  claim match before.seats[star].tip {
+    some(tip) => not after.standing[tip] or after.seats[star].tip == tip
+    none => after.seats[star].tip is none
+  }
+
+  prove every tip in after.tips { before.tips.has(tip) }
 }

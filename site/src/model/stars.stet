@@ -1,5 +1,5 @@
 // Stars, and which tip each one rests on.
-import ./antlers { Antlers }
+import ./antlers { Antlers, is_oldest_first }
 import ./geometry { Point, hand }
 
 // A star can sink this far from its place in the sky.
@@ -26,6 +26,7 @@ pub spec fn is_within_reach(star: Star, point: Point) -> Bool {
 }
 
 // `perch` is the nearest of `tips` that's within reach, or none if the star can reach none of them.
+// Of two that are as near, it's the older.
 pub spec fn is_perch(antlers: Antlers, tips: [Int], star: Star, perch: Int?) -> Bool {
   if tips.any(tip => not (0 <= tip < antlers.branches.size)) { return false }
   chosen = perch else return tips.all(tip => not is_within_reach(star, antlers.branches[tip].end))
@@ -33,13 +34,16 @@ pub spec fn is_perch(antlers: Antlers, tips: [Int], star: Star, perch: Int?) -> 
   point = antlers.branches[chosen].end
   is_within_reach(star, point) and tips.all(tip => {
     other = antlers.branches[tip].end
-    not is_within_reach(star, other) or gap_squared(star, point) <= gap_squared(star, other)
+    not is_within_reach(star, other)
+      or gap_squared(star, point) < gap_squared(star, other)
+      or gap_squared(star, point) == gap_squared(star, other) and chosen <= tip
   })
 }
 
-// The tip that this star comes to rest on. Of two that are as near, it takes the first.
+// The tip that this star comes to rest on.
 pub fn Star.perch(self, antlers: Antlers, tips: [Int]) -> Int? {
   require every tip in tips { 0 <= tip < antlers.branches.size }
+  proved require is_oldest_first(tips)
   claim is_perch(antlers, tips, self, result)
 
   tips
