@@ -182,3 +182,15 @@ pub proof fn spares_other_stars(
 
   prove every tip in after.tips { before.tips.has(tip) }
 }
+
+// No star is held up by thin air: every branch from a standing tip to the skull is standing too.
+pub proof fn rests_on_standing_bone(antlers: Antlers, standing: [Bool], tip: Int, index: Int) {
+  require hangs_together(antlers, standing) and 0 <= tip < standing.size and standing[tip]
+  require 0 <= index < standing.size
+  decreases tip
+  claim if descends(antlers, tip, index) { standing[index] }
+
+  if antlers.branches[tip].parent is some(parent) {
+    rests_on_standing_bone(antlers, standing, parent, index)
+  }
+}

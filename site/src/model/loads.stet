@@ -104,3 +104,13 @@ pub proof fn reaches_the_skull(antlers: Antlers, star: Star, tip: Int) {
 
   if antlers.branches[tip].parent is some(parent) { reaches_the_skull(antlers, star, parent) }
 }
+
+// Nor does the skull bear a star twice.
+pub proof fn reaches_it_once(antlers: Antlers, tip: Int, one: Int, other: Int) {
+  require 0 <= tip < antlers.branches.size and 0 <= one < other < antlers.branches.size
+  require antlers.branches[one].parent is none and antlers.branches[other].parent is none
+  decreases tip
+  claim not (descends(antlers, tip, one) and descends(antlers, tip, other))
+
+  if antlers.branches[tip].parent is some(parent) { reaches_it_once(antlers, parent, one, other) }
+}
