@@ -10,6 +10,12 @@ pub fn Point.distance_squared(self, other: Point) -> Int {
   (@x - other.x) * (@x - other.x) + (@y - other.y) * (@y - other.y)
 }
 
+// The claims do their own measuring, so that a slip in the code's can't hide in them too.
+pub spec fn gap_squared(from: Point, to: Point) -> Int {
+  (across, down) = (from.x - to.x, from.y - to.y)
+  across * across + down * down
+}
+
 // A heading is in degrees clockwise from straight up. This is the point one hand along it.
 pub fn Point.step(self, heading: Int) -> Point {
   angle = F64(heading).to_radians()

@@ -1,6 +1,7 @@
 // Grows antlers from two buds, a round at a time, until the bone runs out or every tip rests.
-import ./antlers { Antlers, Course, Girth, Shoot, Side }
+import ./antlers { Antlers, Course, Girth, Shoot, Side, is_tip }
 import ./geometry { turned_toward }
+import ./meaning { rests }
 import ./orders { Order, plan }
 import ./rules { Rule }
 import ./stars { Star }
@@ -25,7 +26,9 @@ pub fn grow(rules: [Rule], stars: [Star], ration: Size) -> Growth {
   claim terminates
   claim result.antlers.ration == ration
   claim result.antlers.branches.sum(branch => branch.shoot.girth) <= ration
-  claim result.antlers.bone_left == 0 or plan(result.antlers, rules, stars).is_empty()
+  claim result.antlers.bone_left == 0 or every tip in 0..result.antlers.branches.size {
+    if is_tip(result.antlers, tip) { rests(result.antlers, rules, stars, tip) }
+  }
 
   var growth = Growth { antlers: Antlers(ration), outlays: [] }
   for side in Side.all {

@@ -1,6 +1,7 @@
 // Which rule each tip follows in a round of growth.
 import ./antlers { Antlers, Branch, max_girth }
 import ./geometry { Point, hand, normalized }
+import ./meaning { is_loose, is_nearest_loose, is_order, is_plan, rests, would_rest_on }
 import ./rules { Action, Condition, Rule }
 import ./stars { Star }
 
@@ -13,21 +14,49 @@ data Outlook { is_perch: Bool, nearest_loose: Point? }
 // An order for each tip that isn't resting, oldest first. All the tips see the same antlers, so
 // under a symmetrical sky the two sides grow alike.
 pub fn plan(antlers: Antlers, rules: [Rule], stars: [Star]) -> List<Order> {
+  claim is_plan(antlers, rules, stars, result)
+
   tips = antlers.tips()
   perches = stars.map(star => star.perch(antlers, tips))
+  prove every index, star in stars { (perches[index] is none) == is_loose(antlers, star) }
+  prove every index, star in stars {
+    every tip in tips { (perches[index] == tip) == would_rest_on(antlers, star, tip) }
+  }
+
   var loose = List<Point>()
   for index, star in stars {
+    invariant every place in loose {
+      any it in stars { it.place == place and is_loose(antlers, it) }
+    }
+
+    invariant every it in stars[..index] {
+      if is_loose(antlers, it) { loose.has(it.place) }
+    }
+
     if perches[index] is none { loose.push(star.place) }
   }
 
-  tips.filter_map(tip => {
+  var orders = List<Order>()
+  for done, tip in tips {
+    invariant every order in orders { is_order(antlers, rules, stars, order) }
+    invariant every it in tips[..done] {
+      rests(antlers, rules, stars, it) or orders.any(order => order.tip == it)
+    }
+
+    invariant every next in 1..orders.size { orders[next - 1].tip < orders[next].tip }
+    invariant every order in orders { done > 0 and order.tip <= tips[done - 1] }
+
     branch = antlers.branches[tip]
     nearest_loose = loose.min_by(place => place.distance_squared(branch.end))
     outlook = Outlook { is_perch: perches.has(tip), nearest_loose }
-    rule = try rules.first_where(it => applies(it, branch, outlook))
-    if rule.action.move == :rest { return none }
-    Order { tip, rule: rule.id, action: rule.action, goal: nearest_loose }
-  })
+    prove is_nearest_loose(antlers, stars, branch.end, nearest_loose)
+    prove outlook.is_perch == stars.any(star => would_rest_on(antlers, star, tip))
+    rule = rules.first_where(it => applies(it, branch, outlook)) else continue
+    if rule.action.move == :rest { continue }
+    orders.push(Order { tip, rule: rule.id, action: rule.action, goal: nearest_loose })
+  }
+
+  orders
 }
 
 // A rule whose move can't be made is passed over, so that a later one gets its turn.

@@ -1,6 +1,6 @@
 // Stars, and which tip each one rests on.
 import ./antlers { Antlers, is_oldest_first }
-import ./geometry { Point, hand }
+import ./geometry { Point, gap_squared, hand }
 
 // A star can sink this far from its place in the sky.
 pub const reach = 2 * hand
@@ -15,14 +15,8 @@ pub fn Star.can_reach(self, point: Point) -> Bool {
   point.y <= @place.y and @place.distance_squared(point) <= reach * reach
 }
 
-// The claims do their own measuring, so that a slip in the code's can't hide in them too.
-spec fn gap_squared(star: Star, point: Point) -> Int {
-  (across, down) = (star.place.x - point.x, star.place.y - point.y)
-  across * across + down * down
-}
-
 pub spec fn is_within_reach(star: Star, point: Point) -> Bool {
-  point.y <= star.place.y and gap_squared(star, point) <= 200 * 200
+  point.y <= star.place.y and gap_squared(star.place, point) <= 200 * 200
 }
 
 // `perch` is the nearest of `tips` that's within reach, or none if the star can reach none of them.
@@ -35,8 +29,8 @@ pub spec fn is_perch(antlers: Antlers, tips: [Int], star: Star, perch: Int?) -> 
   is_within_reach(star, point) and tips.all(tip => {
     other = antlers.branches[tip].end
     not is_within_reach(star, other)
-      or gap_squared(star, point) < gap_squared(star, other)
-      or gap_squared(star, point) == gap_squared(star, other) and chosen <= tip
+      or gap_squared(star.place, point) < gap_squared(star.place, other)
+      or gap_squared(star.place, point) == gap_squared(star.place, other) and chosen <= tip
   })
 }
 
