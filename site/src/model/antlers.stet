@@ -40,10 +40,13 @@ pub type Antlers {
   claim @branches.sum(branch => branch.shoot.girth) + @bone_left == @ration
   // Every branch starts at the end of an older one, or on the skull.
   claim every index, branch in @branches {
-    if branch.parent is some(parent) {
-      0 <= parent < index and branch.foot == @branches[parent].end
+    match branch.parent {
+      some(parent) => 0 <= parent < index and branch.foot == @branches[parent].end
+      none => branch.foot == Point { x: if branch.shoot.side == :left { -40 } else { 40 }, y: 0 }
     }
   }
+  // It runs for one step along its heading.
+  claim every branch in @branches { branch.end == branch.foot.step(branch.shoot.heading) }
 
 pub fn Antlers.new(ration: Size) -> Antlers { Antlers { branches: [], ration, bone_left: ration } }
 
@@ -56,6 +59,10 @@ pub fn Antlers.sprout(edit self, parent: Int?, shoot: Shoot) {
   claim @ration == old @ration
   claim @bone_left == max(0, old @bone_left - shoot.girth)
   claim @branches.size == old @branches.size + 1
+  claim @branches[..@branches.size - 1] == old @branches
+  claim @branches[@branches.size - 1].parent == parent
+  claim @branches[@branches.size - 1].shoot
+    == Shoot { ..shoot, girth: min(shoot.girth, old @bone_left) }
 
   foot = if parent is some(index) { @branches[index].end } else { socket(shoot.side) }
   girth = min(shoot.girth, @bone_left)

@@ -31,10 +31,23 @@ pub fn normalized(heading: Int) -> Int { (heading + 180).floor_mod(360) - 180 }
 
 // Turns the short way round toward `goal`, by no more than `limit` degrees.
 pub fn turned_toward(heading: Int, goal: Int, limit: Int) -> Int {
+  claim if limit >= 0 { is_turned_toward(heading, goal, limit, result) }
+
   // Straight away from the goal both ways are as short, and mirror images must choose opposite
   // ones.
   turn = if goal < heading { -normalized(heading - goal) } else { normalized(goal - heading) }
   heading + max(-limit, min(limit, turn))
+}
+
+pub spec fn is_turned_toward(heading: Int, goal: Int, limit: Int, turned: Int) -> Bool {
+  turn = min(limit, angle_between(heading, goal))
+  (turned - heading).abs() == turn
+    and angle_between(turned, goal) == angle_between(heading, goal) - turn
+}
+
+spec fn angle_between(one: Int, other: Int) -> Int {
+  clockwise = (other - one).floor_mod(360)
+  min(clockwise, 360 - clockwise)
 }
 
 // Halves round away from zero, which keeps the two antlers exact mirror images.

@@ -1,7 +1,7 @@
 // Grows antlers from two buds, a round at a time, until the bone runs out or every tip rests.
 import ./antlers { Antlers, Course, Girth, Shoot, Side, is_tip }
 import ./geometry { turned_toward }
-import ./meaning { rests }
+import ./meaning { girth_for, is_carried_out, is_headed, is_in_line, rests }
 import ./orders { Order, plan }
 import ./rules { Rule }
 import ./stars { Star }
@@ -55,6 +55,8 @@ pub fn grow(rules: [Rule], stars: [Star], ration: Size) -> Growth {
 }
 
 fn Growth.carry_out(edit self, order: Order, round: Int) {
+  claim is_carried_out(old @antlers, order, @antlers)
+
   if @antlers.bone_left == 0 { return }
   if order.action.move == :thicken {
     @antlers.thicken(order.tip)
@@ -77,6 +79,17 @@ fn Growth.sprout(edit self, parent: Int?, shoot: Shoot, round: Int, rule: Int?) 
 
 // The new branch that an order asks for, and a second if it's a fork.
 fn shoots(antlers: Antlers, order: Order) -> (Shoot, Shoot?) {
+  spec from = antlers.branches[order.tip]
+  claim result.0.girth == girth_for(from, order, false)
+    and is_headed(from, order, false, result.0.heading)
+    and is_in_line(from, order, false, result.0)
+  claim (result.1 is not none) == (order.action.move is :fork | :tine_in | :tine_out)
+  claim if result.1 is some(second) {
+    second.girth == girth_for(from, order, true)
+      and is_headed(from, order, true, second.heading)
+      and is_in_line(from, order, true, second)
+  }
+
   tip = antlers.branches[order.tip]
   (shoot, angle) = (tip.shoot, order.action.amount)
   arm_girth = max(1, shoot.girth - 1)

@@ -26,6 +26,15 @@ test "each move grows what it says" {
   expect right_side(growth) == [(50, 4)].list() + expected
 }
 
+test "a tine has half the girth, rounded up, and each arm of a fork is one thinner" {
+  (girth, tine, arm) =
+    each((2, 1, 1), (3, 2, 2), (4, 2, 3), (5, 3, 4), (6, 3, 5), (7, 4, 6), (8, 4, 7))
+  (move, expected) =
+    each(("tine_in", [girth, tine]), ("tine_out", [girth, tine]), ("fork", [arm, arm]))
+  growth = grown("if beam and thinner {girth} then thicken, {move} 20", 50)
+  expect right_side(growth)[1..3].map(it => it.1) == expected.list()
+}
+
 test "each test stops a straight antler where it should" {
   // The right antler's branches end at (117, 64), (194, 128), (271, 192), (348, 256) and so on.
   (text, hands) = each(

@@ -1,7 +1,7 @@
-// What a list of rules means, in the help sheet's terms. The claims hold ./orders to this, so it
-// shares none of that code.
-import ./antlers { Antlers, is_tip }
-import ./geometry { Point, gap_squared }
+// What a list of rules means, in the help sheet's terms. The claims hold ./orders and ./growth to
+// this, so it shares none of their code.
+import ./antlers { Antlers, Branch, Shoot, is_tip }
+import ./geometry { Point, gap_squared, is_turned_toward }
 import ./orders { Order }
 import ./rules { Condition, Rule }
 import ./stars { Star, is_within_reach }
@@ -100,5 +100,77 @@ pub spec fn would_rest_on(antlers: Antlers, star: Star, tip: Int) -> Bool {
       gap_squared(star.place, end) < gap_squared(star.place, other.end)
         or gap_squared(star.place, end) == gap_squared(star.place, other.end) and tip <= index
     }
+  }
+}
+
+// The order changes only its own tip, and does all that there's bone for.
+pub spec fn is_carried_out(before: Antlers, order: Order, after: Antlers) -> Bool {
+  if before.bone_left == 0 { return after.branches == before.branches }
+  tip = before.branches.get(order.tip) else return false
+  size = before.branches.size
+  if order.action.move == :thicken {
+    return after.branches.size == size and every index, branch in after.branches {
+      if index == order.tip {
+        branch.shoot.girth == tip.shoot.girth + 1
+          and tip == Branch { ..branch, shoot: Shoot { ..branch.shoot, girth: tip.shoot.girth } }
+      } else {
+        branch == before.branches[index]
+      }
+    }
+  }
+
+  bone_for_second = before.bone_left - girth_for(tip, order, false)
+  count = if order.action.move is :fork | :tine_in | :tine_out and bone_for_second > 0 {
+    2
+  } else {
+    1
+  }
+
+  after.branches.size == size + count
+    and after.branches[..size] == before.branches
+    and every index in size..size + count {
+      (branch, is_second) = (after.branches[index], index > size)
+      bone = if is_second { bone_for_second } else { before.bone_left }
+      branch.parent == order.tip
+        and branch.shoot.girth == min(bone, girth_for(tip, order, is_second))
+        and is_headed(tip, order, is_second, branch.shoot.heading)
+        and is_in_line(tip, order, is_second, branch.shoot)
+    }
+}
+
+// Both arms of a fork in two are one girth thinner, and a tine has half the girth, rounded up.
+pub spec fn girth_for(tip: Branch, order: Order, is_second: Bool) -> Int {
+  girth = tip.shoot.girth
+  match order.action.move {
+    :fork if girth > 1 => girth - 1
+    :tine_in | :tine_out if is_second => girth - girth / 2
+    else => girth
+  }
+}
+
+pub spec fn is_headed(tip: Branch, order: Order, is_second: Bool, heading: Int) -> Bool {
+  (before, angle) = (tip.shoot.heading, order.action.amount)
+  outward = if tip.shoot.side == :right { heading - before } else { before - heading }
+  match (order.action.move, is_second) {
+    (:bend_up, _) => is_turned_toward(before, 0, angle, heading)
+    (:seek, _) => order.goal is some(goal)
+      and is_turned_toward(before, tip.end.heading_to(goal), angle, heading)
+    (:bend_in, _) | (:fork, false) | (:tine_in, true) => outward == -angle
+    (:bend_out, _) | (:fork, true) | (:tine_out, true) => outward == angle
+    else => outward == 0
+  }
+}
+
+// Length starts again on both sides of a fork, but only a branch that turns off counts the fork.
+pub spec fn is_in_line(tip: Branch, order: Order, is_second: Bool, shoot: Shoot) -> Bool {
+  (course, forks) = (tip.shoot.course, tip.shoot.forks)
+  shoot.side == tip.shoot.side and match (order.action.move, is_second) {
+    (:fork, false) | (:tine_in, true) =>
+      shoot.course == :inner and shoot.forks == forks + 1 and shoot.length == 1
+    (:fork | :tine_out, true) =>
+      shoot.course == :outer and shoot.forks == forks + 1 and shoot.length == 1
+    (:tine_in | :tine_out, false) =>
+      shoot.course == course and shoot.forks == forks and shoot.length == 1
+    else => shoot.course == course and shoot.forks == forks and shoot.length == tip.shoot.length + 1
   }
 }
