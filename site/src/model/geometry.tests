@@ -12,3 +12,7 @@ test "headings run clockwise from straight up" {
   ends = [0, 90, 180, 270].map(heading => origin.step(heading)).map(end => (end.x, end.y))
   expect ends == [(0, 100), (100, 0), (0, -100), (-100, 0)]
 }
+
+test "a tip that points straight away from its goal goes on curling, on either side" {
+  expect turned_toward(-187, -7, 29) == -216 and turned_toward(187, 7, 29) == 216
+}
