@@ -50,6 +50,26 @@ test "a thrifty record in one tab survives a wasteful one in another" {
   expect awards(wasteful) == ["86"] and wasteful.count(css(".thrifty")) == 1
 }
 
+test "exactly the thrifty amount earns a gold star, both in the ending and on the autumn's tab" {
+  rules = "if perch then rest, if beam and thinner 4 then thicken, "
+    + "if longer 5 and fewer 2 then fork 31, seek 10"
+  tab = open_with("antlers.draft", json.encode(Draft { rules }))
+  settle(tab)
+  expect caption(tab)
+    == "All 6 stars rest on 120 units of bone. That’s thrifty, and earns a gold star."
+  expect tab.texts(css(".award.thrifty")) == ["held thriftily on 120"]
+}
+
+test "each autumn's record is judged by its own thrifty amount" {
+  // The first two autumns are thrifty on 120 and 140.
+  tab = open_with(
+    "antlers.records",
+    `{"bests":[[0,{"bone":121,"rules":""}],[1,{"bone":140,"rules":""}]]}`,
+  )
+  expect tab.texts(css(".award")) == ["held on 121", "held thriftily on 140"]
+  expect tab.texts(css(".thrifty small")) == ["140"]
+}
+
 test "holding the last autumn that was left ends the fable" {
   var others = Records {}
   for year in 1..7 { others.note(year, Best { bone: 200, rules: "" }) }

@@ -13,6 +13,13 @@ pub data Autumn {
   figure: List<List<Int>>,
 }
 
+// Whether holding the sky on this much bone earns a gold star.
+pub fn Autumn.is_thrifty(self, bone: Int) -> Bool {
+  claim result == (bone <= @thrifty)
+
+  bone <= @thrifty
+}
+
 // `across` and `up` are in hands.
 fn star(name: Str, across: Int, up: Int, weight: u8) -> Star {
   Star { name, place: Point { x: across * hand, y: up * hand }, weight }

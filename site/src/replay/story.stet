@@ -102,7 +102,7 @@ fn tell_ending(trial: Trial) -> Text {
 }
 
 fn praise(trial: Trial) -> Text {
-  if trial.bone_used() <= trial.autumn.thrifty { return "That’s thrifty, and earns a gold star." }
+  if trial.autumn.is_thrifty(trial.bone_used()) { return "That’s thrifty, and earns a gold star." }
   "A thrifty stag could do it with {trial.autumn.thrifty}."
 }
 

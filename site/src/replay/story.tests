@@ -38,6 +38,15 @@ test "a star that slips to another tip is still held" {
   expect caption(trial, :ending).title == "The Test is held"
 }
 
+test "the gold star is earned on exactly the thrifty amount, and not on one unit more" {
+  // These antlers use all 8 units.
+  (thrifty, praise) =
+    each((8, "That’s thrifty, and earns a gold star."), (7, "A thrifty stag could do it with 7."))
+  rules = notation.read("if thinner 2 then thicken, fork 32") else []
+  trial = Trial(Autumn { ..forked_trial().autumn, thrifty }, rules)
+  expect caption(trial, :ending).text.ends_with("on 8 units of bone. {praise}")
+}
+
 test "the advice is about reach when no star was lost to a crack" {
   expect caption(spikes(1, 1), :ending).text
     == "1 of 3 stars fell. There’s bone to spare. Try growing more tips toward the loose stars."

@@ -20,18 +20,18 @@ pub view Years() {
       name = autumns[year].constellation
       <span>{name.strip_prefix("The ") else name}</span>
       if saved.best(year) is some(best) {
-        <Award bone={best.bone} thrifty={autumns[year].thrifty}/>
+        <Award bone={best.bone} is_thrifty={autumns[year].is_thrifty(best.bone)}/>
       }
     }
   </tabs.Tabs>
 }
 
 // A star for an autumn that's been held, which is gold if that was thrifty.
-view Award(bone: Int, thrifty: Int) {
-  <span class="award" class.thrifty={bone <= thrifty}>
+view Award(bone: Int, is_thrifty: Bool) {
+  <span class="award" class.thrifty={is_thrifty}>
     <Icon name={icons.star}/>
     <span class="sr-only">
-      if bone <= thrifty { "held thriftily on" } else { "held on" }
+      if is_thrifty { "held thriftily on" } else { "held on" }
     </span>
     <small>"{bone}"</small>
   </span>
