@@ -3,12 +3,16 @@ import widgets/tabs
 import widgets/toasts
 import widgets/tooltips
 import ./game
+import ./saved
 import ./views/editor { Editor }
 import ./views/help { Help }
 import ./views/narrator { Narrator }
 import ./views/night { Night }
 import ./views/share { Share }
 import ./views/years { Years }
+
+// Nothing else on the page can write over the records.
+claim never uses Storage.set except [saved.keep_draft, saved.note_held]
 
 type Shortcut = undo | redo
 

@@ -79,5 +79,5 @@ fn after_change() {
 
 // A sky only counts as held once the player has seen the replay's ending.
 pub fn note_outcome() {
-  if @trial.is_held() { saved.note_held(@year, @rules, @trial.bone_used()) }
+  if @trial.is_held() { saved.note_held(@year, @rules) }
 }

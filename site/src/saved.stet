@@ -11,7 +11,7 @@ data Draft { year: Int = 0, rules: Text? = none }
 Draft is Json
 
 live draft = storage.slot("antlers.draft", Draft {})
-live records = storage.slot("antlers.records", Records {})
+live records = storage.slot("antlers.records", Records())
 
 pub live is_every_autumn_held = every year in 0..autumns.size { best(year) is not none }
 
@@ -29,7 +29,4 @@ pub fn best(year: Int) -> Best? { @records.value.bests.get(year) }
 
 pub fn best_rules(year: Int) -> List<Rule>? { notation.read(try best(year)?.rules) }
 
-pub fn note_held(year: Int, rules: [Rule], bone: Int) {
-  held = Best { bone, rules: notation.write(rules) }
-  @records.change(it => it.note(year, held))
-}
+pub fn note_held(year: Int, rules: [Rule]) { @records.change(it => it.note(year, rules)) }

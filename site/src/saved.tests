@@ -1,5 +1,6 @@
 import test_tabs { BrowserTab, css, open_blank_tab, open_tab }
 import ./helpers { caption, moves, settle, tally, title }
+import ./model/patterns { answers }
 
 with test_tabs
 
@@ -71,8 +72,8 @@ test "each autumn's record is judged by its own thrifty amount" {
 }
 
 test "holding the last autumn that was left ends the fable" {
-  var others = Records {}
-  for year in 1..7 { others.note(year, Best { bone: 200, rules: "" }) }
+  var others = Records()
+  for year in 1..7 { others.note(year, answers[year]) }
   tab = open_with("antlers.records", json.encode(others))
   tab.type("Rule 2, condition 2, amount", "3")
   settle(tab)

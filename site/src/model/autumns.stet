@@ -14,11 +14,7 @@ pub data Autumn {
 }
 
 // Whether holding the sky on this much bone earns a gold star.
-pub fn Autumn.is_thrifty(self, bone: Int) -> Bool {
-  claim result == (bone <= @thrifty)
-
-  bone <= @thrifty
-}
+pub fn Autumn.is_thrifty(self, bone: Int) -> Bool { bone <= @thrifty }
 
 // `across` and `up` are in hands.
 fn star(name: Str, across: Int, up: Int, weight: u8) -> Star {

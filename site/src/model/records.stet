@@ -1,25 +1,46 @@
 // The player's best antlers for each autumn that they've held.
 import json { Json }
+import ./autumns { autumns }
+import ./notation
+import ./rules { Rule }
+import ./trial { Trial }
 
 // The rules are in the notation of ./notation.
 pub data Best { bone: Int, rules: Text }
 pub Best is Json
 
 // The key is a position in the list of autumns.
-pub data Records { bests: Map<Int, Best> = Map() }
-pub Records is Json
-
-// Keeps antlers that held a sky, if they used less bone than any before.
-pub fn Records.note(edit self, year: Int, held: Best) {
-  claim @bests.get(year) is some(best) and best.bone <= held.bone
-  claim @bests.get(year) == held or @bests.get(year) == (old @bests).get(year)
-
+pub type Records { pub readonly bests: Map<Int, Best> = Map() }
   // No record is ever lost or made worse.
-  claim every other, earlier in old @bests {
-    @bests.get(other) is some(best)
-      and (best == earlier or other == year and best.bone < earlier.bone)
+  claim every method {
+    every year, earlier in old @bests {
+      @bests.get(year) is some(best) and (best == earlier or best.bone < earlier.bone)
+    }
   }
 
-  if @bests.get(year) is some(best) and best.bone <= held.bone { return }
-  @bests[year] = held
+pub Records is Json
+
+pub fn Records.new() -> Records { Records {} }
+
+// Keeps these rules if they hold that autumn's sky on less bone than any before. It tries them for
+// itself, so that no caller can have a record noted that wasn't earned.
+pub fn Records.note(edit self, year: Int, rules: [Rule]) {
+  require 0 <= year < autumns.size
+  spec tried = Trial(autumns[year], rules)
+  spec earlier = (old @bests).get(year)
+  claim if tried.is_held()
+      and (earlier is none or earlier is some(best) and tried.bone_used() < best.bone) {
+    @bests.get(year) == Best { bone: tried.bone_used(), rules: notation.write(rules) }
+  } else {
+    identical(self, old self)
+  }
+
+  claim every other: Int {
+    other == year or @bests.get(other) == (old @bests).get(other)
+  }
+
+  trial = Trial(autumns[year], rules)
+  if not trial.is_held() { return }
+  if @bests.get(year) is some(best) and best.bone <= trial.bone_used() { return }
+  @bests[year] = Best { bone: trial.bone_used(), rules: notation.write(rules) }
 }

@@ -1,0 +1,34 @@
+import ./patterns { answers, first_rules }
+
+const thrifty_rules = "if perch then rest, if beam and thinner 3 then thicken, "
+  + "if longer 5 and fewer 2 then fork 25, seek 5"
+
+fn bones(records: Records) -> List<(Int, Int)> {
+  records.bests.map((year, best) => (year, best.bone))
+}
+
+test "rules are only noted for an autumn that they hold" {
+  var records = Records()
+  records.note(0, first_rules)
+  records.note(6, answers[0])
+  expect records.bests.is_empty()
+  records.note(0, answers[0])
+  expect bones(records) == [(0, 194)]
+}
+
+test "less bone replaces a record, and more doesn't" {
+  var records = Records()
+  records.note(0, answers[0])
+  records.note(0, notation.read(thrifty_rules) else [])
+  records.note(0, answers[0])
+  expect records.bests.size == 1 and records.bests.get(0) == Best { bone: 86, rules: thrifty_rules }
+}
+
+test "a record that's been saved and read back still holds its sky, on its own bone" {
+  year = each(0..autumns.size)
+  var records = Records()
+  records.note(year, answers[year].map(rule => Rule { ..rule, id: 9 - rule.id }))
+  best = json.decode<Records>(json.encode(records)).bests.get(year) else panic("it wasn't noted")
+  trial = Trial(autumns[year], notation.read(best.rules) else [])
+  expect trial.is_held() and trial.bone_used() == best.bone
+}
