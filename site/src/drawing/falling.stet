@@ -12,6 +12,9 @@ const foreshortening = 0.36
 
 // Each star, on its tip or on the ground. `bones` has every branch.
 pub fn seated(trial: Trial, stage: Int, bones: [Bone]) -> List<Light> {
+  claim result.size == trial.autumn.stars.size
+  claim every index, light in result { light.weight == trial.autumn.stars[index].weight }
+
   var lights = List<Light>(), piles = Map<Int, F64>()
   for seat in trial.stages[stage].seats {
     weight = seat.star.weight

@@ -4,8 +4,9 @@ import ./bones
 import ./brush { Pen }
 import ./camera { Camera }
 import ./effects
+import ./lettering
 import ./lights
-import ./scene { Scene, star_radius }
+import ./scene { Scene }
 import ./scenery
 import ./stag
 import ./vector { Vector }
@@ -39,16 +40,13 @@ fn aim(pen: Pen, camera: Camera, size: Vector, density: F64) {
   pen.set_transform(scale, 0, 0, scale, origin.x, origin.y)
 }
 
-// Each star's weight is written on it.
 fn paint_weights(pen: Pen, scene: Scene, size: Vector) {
   pen.text_align = :center
   pen.text_baseline = :middle
   pen.fill_style = "#2a1c3c"
-  for light in scene.lights {
-    height = max(9.0, 1.5 * star_radius(light.weight) * scene.camera.scale(size))
-    place = scene.camera.to_canvas(light.place, size)
-    pen.font = "bold {height.to_fixed(1)}px system-ui, sans-serif"
-    pen.fill_text("{light.weight}", place.x, place.y + height * 0.06)
+  for label in lettering.weights(scene, size) {
+    pen.font = "bold {label.height.to_fixed(1)}px system-ui, sans-serif"
+    pen.fill_text(label.text, label.place.x, label.place.y + label.height * 0.06)
   }
 }
 
@@ -57,12 +55,9 @@ fn paint_ruler(pen: Pen, camera: Camera, size: Vector) {
   pen.font = "11px system-ui, sans-serif"
   pen.text_align = :right
   pen.fill_style = "rgb(214 220 255 / 0.7)"
-  for height in 0..=14 {
-    y = camera.to_canvas(Vector { y: -F64(height) }, size).y
-    tick = if height % 2 == 0 { 8.0 } else { 4.0 }
-    pen.fill_rect(size.x - tick, y - 0.5, tick, 1)
-    if height % 2 == 0 {
-      pen.fill_text(if height == 14 { "14 hands" } else { "{height}" }, size.x - 12.0, y)
-    }
+  for tick in lettering.ruler(camera, size) {
+    length = if tick.text is none { 4.0 } else { 8.0 }
+    pen.fill_rect(size.x - length, tick.y - 0.5, length, 1)
+    if tick.text is some(text) { pen.fill_text(text, size.x - 12.0, tick.y) }
   }
 }

@@ -49,6 +49,8 @@ pub data Scene {
 
 // The branch that's being pointed at turns white.
 pub fn Scene.with_chosen(take self, subject: Subject?) -> Scene {
+  claim identical(result.lights, old @lights)
+
   for edit bone in @bones {
     if subject == :branch(bone.branch) { bone.color = rgb(255, 255, 255) }
   }

@@ -14,8 +14,16 @@ const sky_drop = 1.0
 const close_up = 2.6
 const amber = rgb(240, 176, 72)
 
+// There's a light for each of the autumn's stars, in order, and it has that star's weight.
+spec fn shows_stars(trial: Trial, scene: Scene) -> Bool {
+  scene.lights.size == trial.autumn.stars.size
+    and every index, light in scene.lights { light.weight == trial.autumn.stars[index].weight }
+}
+
 // The grown antlers under a sky that hasn't yet settled, with each star's reach marked.
 pub fn waiting(trial: Trial) -> Scene {
+  claim shows_stars(trial, result)
+
   lights = trial.stages[0].seats.map(seat => Light {
     place: Vector.of(seat.star.place),
     weight: seat.star.weight,
@@ -28,6 +36,8 @@ pub fn waiting(trial: Trial) -> Scene {
 // The waiting scene as it's shown while rules are written. The branches that `rule` grew or
 // thickened are picked out in amber.
 pub fn drafting(trial: Trial, rule: Int?) -> Scene {
+  claim shows_stars(trial, result)
+
   var scene = waiting(trial)
   scene.has_ruler = true
   if rule is none { return scene }
@@ -39,6 +49,8 @@ pub fn drafting(trial: Trial, rule: Int?) -> Scene {
 }
 
 pub fn replaying(trial: Trial, cue: Cue) -> Scene {
+  claim shows_stars(trial, result)
+
   match cue.event {
     :growing => growing(trial, cue.progress)
     :sinking => sinking(trial, cue.progress)
@@ -50,6 +62,8 @@ pub fn replaying(trial: Trial, cue: Cue) -> Scene {
 }
 
 fn growing(trial: Trial, progress: F64) -> Scene {
+  claim shows_stars(trial, result)
+
   var scene = waiting(trial)
   scene.bones = pose.growing(trial.growth, progress)
   for edit light in scene.lights { light.reach = none }
@@ -57,6 +71,8 @@ fn growing(trial: Trial, progress: F64) -> Scene {
 }
 
 fn sinking(trial: Trial, progress: F64) -> Scene {
+  claim shows_stars(trial, result)
+
   scene = waiting(trial)
   lights = falling.moving(scene.lights, falling.seated(trial, 0, scene.bones), progress)
   Scene { ..scene, lights, sunk: sky_drop * smooth(during(progress, 0.0, 0.6)) }
@@ -64,6 +80,8 @@ fn sinking(trial: Trial, progress: F64) -> Scene {
 
 // A stage with nothing in the air. `bones` has every branch.
 fn settled(trial: Trial, stage: Int, bones: [Bone]) -> Scene {
+  claim shows_stars(trial, result)
+
   var debris = List<Bone>()
   for earlier in 0..stage { debris.append(falling.limb(trial, earlier, 1.0)) }
   Scene {
@@ -76,6 +94,8 @@ fn settled(trial: Trial, stage: Int, bones: [Bone]) -> Scene {
 }
 
 fn cracking(trial: Trial, stage: Int, progress: F64) -> Scene {
+  claim shows_stars(trial, result)
+
   bones = pose.loaded(trial, none, stage, 1.0)
   broken = trial.crack(stage)
   place = bones[broken].foot
@@ -87,6 +107,8 @@ fn cracking(trial: Trial, stage: Int, progress: F64) -> Scene {
 }
 
 fn breaking(trial: Trial, stage: Int, progress: F64) -> Scene {
+  claim shows_stars(trial, result)
+
   before = pose.loaded(trial, none, stage, 1.0)
   bones = pose.loaded(trial, stage, stage + 1, smooth(progress))
   place = before[trial.crack(stage)].foot
@@ -114,6 +136,8 @@ fn watching(stage: Int, place: Vector, closeness: F64) -> Camera {
 }
 
 fn ending(trial: Trial, progress: F64) -> Scene {
+  claim shows_stars(trial, result)
+
   last = trial.crack_count()
   bones = pose.loaded(trial, none, last, 1.0)
   Scene {

@@ -32,6 +32,30 @@ test "a star is gold while it has a tip within reach, and frosty when it's loose
   expect is_frosty(color_at(tab, 8.26, 10.0))
 }
 
+// How many strokes of ink are crossed on the way down through the middle of a star's disc.
+fn strokes_on(tab: BrowserTab, across: F64, up: F64) -> Int {
+  (x, top) = pixel(tab, across, up + 0.3)
+  (_, bottom) = pixel(tab, across, up - 0.3)
+  var strokes = 0, was_ink = false, y = top
+  while y < bottom {
+    is_ink = tab.color_at(css("canvas"), x, y).r < 140
+    if is_ink and not was_ink { strokes += 1 }
+    was_ink = is_ink
+    y += 1.0
+  }
+
+  strokes
+}
+
+// In any plain typeface, that line runs along the stem of a 1, and crosses a 2 three times.
+test "the first autumn's stars have their ones and twos painted on them" {
+  set_time_limit(2m)
+  tab = open_tab("/")
+  tab.resize(2000, 1600)
+  places = [(-8.0, 10.0), (-5.0, 13.0), (-2.0, 11.0), (2.0, 11.0), (5.0, 13.0), (8.0, 10.0)]
+  expect places.map(((across, up)) => strokes_on(tab, across, up)) == [3, 1, 3, 3, 1, 3]
+}
+
 test "after a collapse the antlers are gone, and the stars lie in the grass" {
   tab = open_tab("/")
   expect not is_frosty(color_at(tab, 8.26, -9.53))
