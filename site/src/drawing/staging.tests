@@ -1,7 +1,9 @@
 import ../model/autumns { autumns }
 import ../model/notation { RuleSketch, rules_from }
-import ../model/trial { forked_trial, spikes }
+import ../model/plain_growth { lively_rules }
+import ../model/trial { eight_cracks, forked_trial, spikes, tried }
 import ../replay/timeline { Timeline }
+import ./heat
 
 test "a waiting sky marks the stars that have a tip within reach" {
   scene = waiting(spikes(1, 2))
@@ -48,4 +50,57 @@ test "for any rules, every branch is drawn once, and no star jumps between chapt
       expect (light.place - before.lights[index].place).length() < 0.001
     }
   }
+}
+
+// The scene has the stage's standing branches in their own colors, the rest as debris, and each
+// star above its own tip or in the grass.
+fn expect_stage(scene: Scene, trial: Trial, stage: Int) {
+  (standing, loads) = (trial.stages[stage].standing, trial.stages[stage].loads)
+  all = List.filled_by(standing.size, it => it)
+  expect branches_of(scene.bones) == all.filter(it => standing[it])
+  expect branches_of(scene.debris).sorted() == all.filter(it => not standing[it])
+  for bone in scene.bones {
+    color = if loads[bone.branch].weight == 0 {
+      pose.ivory
+    } else {
+      heat.color_of(F64(trial.strain(stage, bone.branch)))
+    }
+
+    expect bone.color.css() == color.css()
+  }
+
+  for index, seat in trial.stages[stage].seats {
+    light = scene.lights[index]
+    if scene.bones.first_where(bone => bone.branch == seat.tip) is some(tip) {
+      expect light.fallen == 0.0
+        and light.place.x.is_near(tip.end.x, 0.001)
+        and light.place.y < tip.end.y
+    } else {
+      expect seat.tip is none and light.fallen == 1.0 and light.place.y > 8.0
+    }
+  }
+}
+
+fn expect_every_stage(trial: Trial) {
+  expect_stage(replaying(trial, Cue { event: :bearing, progress: 1.0 }), trial, 0)
+  for stage in 0..trial.crack_count() {
+    scene = replaying(trial, Cue { event: :cracking(stage), progress: 0.5 })
+    expect_stage(scene, trial, stage)
+    broken = scene.bones.first_where(bone => bone.branch == trial.crack(stage))
+    expect scene.callout?.place == broken?.foot
+    expect scene.callout?.text == "{trial.strain(stage, trial.crack(stage))}%"
+    expect_stage(replaying(trial, Cue { event: :falling(stage), progress: 1.0 }), trial, stage + 1)
+  }
+
+  last = replaying(trial, Cue { event: :ending, progress: 1.0 })
+  expect_stage(last, trial, trial.crack_count())
+  expect (last.aurora > 0.0) == trial.is_held()
+}
+
+test "each of eight cracks is shown with its own limb, colors and stars" {
+  expect_every_stage(tried(5, eight_cracks))
+}
+
+test "for any rules and autumn, the replay shows each stage as it is" (seed: Int) {
+  for autumn in autumns { expect_every_stage(Trial(autumn, lively_rules(seed))) }
 }

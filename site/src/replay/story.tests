@@ -1,7 +1,7 @@
 import ../model/autumns { Autumn }
 import ../model/notation
 import ../model/stars { star_at }
-import ../model/trial { forked_trial, spikes }
+import ../model/trial { eight_cracks, forked_trial, spikes, tried }
 
 fn told(trial: Trial, event: Event) -> Text {
   words = caption(trial, event)
@@ -26,6 +26,17 @@ test "a collapse is told from growth to verdict" {
 test "later cracks are counted" {
   expect caption(spikes(9, 6), :cracking(1)).title == "Crack 2 of 2"
   expect caption(spikes(9, 6), :ending).title == "The Test has fallen"
+}
+
+test "the last cracks of a long collapse are told apart, and the first is the one that's blamed" {
+  trial = tried(5, eight_cracks)
+  expect told(trial, :cracking(6))
+    == "Crack 7 of 8: The right antler’s outer tine, 4 hands from the skull, "
+      + "is bent to 184% of what it can bear."
+  expect told(trial, :falling(6)) == "Crack 7 of 8: 2 hands of antler break away. Belly falls."
+  expect told(trial, :falling(7)) == "Crack 8 of 8: 2 hands of antler break away. Coil falls."
+  expect caption(trial, :ending).text
+    .starts_with("8 of 8 stars fell. The right antler’s inner tine, 16 hands")
 }
 
 test "a star that slips to another tip is still held" {
