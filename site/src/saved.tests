@@ -1,4 +1,4 @@
-import test_tabs { BrowserTab, css, open_blank_tab, open_tab }
+import test_tabs { BrowserTab, css, open_blank_tab, open_tab, wait }
 import ./helpers { caption, moves, settle, tally, title }
 import ./model/patterns { answers }
 
@@ -23,6 +23,37 @@ test "the rules and the autumn outlast a reload" {
   tab.reload()
   expect moves(tab) == ["rest", "thicken", "tine_in", "seek"]
     and title(tab) == "Autumn 3: The Ladle"
+}
+
+test "the last autumn outlasts a reload too" {
+  tab = open_tab("/")
+  tab.click("Longboat")
+  tab.reload()
+  expect title(tab) == "Autumn 7: The Longboat"
+}
+
+test "undoing, redoing and sliding further each lift the sky, and are saved" {
+  set_time_limit(2m)
+  tab = open_tab("/")
+  tab.type("Rule 3, move, amount", "50")
+  (step, angle) = each(("Undo", "40"), ("Redo", "50"), ("slide", "60"))
+  if step == "Redo" { tab.click("Undo") }
+  settle(tab)
+  if step == "slide" { tab.type("Rule 3, move, amount", "60") } else { tab.click(step) }
+  expect tab.is_visible("Let the sky settle")
+  tab.reload()
+  expect tab.value("Rule 3, move, amount") == angle
+}
+
+test "a replay that's left to play notes the record when it reaches its ending" {
+  set_time_limit(2m)
+  tab = open_with("antlers.draft", json.encode(Draft { rules: notation.write(answers[0]) }))
+  tab.set_frame_rate(4)
+  tab.click("Let the sky settle")
+  wait(5s)
+  expect title(tab) == "The weight comes down" and awards(tab).is_empty()
+  wait(3s)
+  expect title(tab) == "The Crown is held" and awards(tab) == ["194"]
 }
 
 test "an autumn is only marked once its sky is seen to be held" {
@@ -78,6 +109,22 @@ test "holding the last autumn that was left ends the fable" {
   tab.type("Rule 2, condition 2, amount", "3")
   settle(tab)
   expect caption(tab).ends_with("the sky begins to rise.")
+}
+
+test "the fable doesn't end while any autumn is left" {
+  set_time_limit(2m)
+  left = each(0, 6)
+  var others = Records()
+  for year in 0..7 {
+    if year != left { others.note(year, answers[year]) }
+  }
+
+  tab = open_with("antlers.records", json.encode(others))
+  tab.click("Geese held on 154")
+  tab.click("Patterns")
+  tab.click("Show me an answer")
+  settle(tab)
+  expect caption(tab).ends_with("A thrifty stag could do it with 140.")
 }
 
 test "a damaged draft gives a fresh start" {

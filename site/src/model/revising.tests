@@ -17,6 +17,16 @@ test "a rule takes two conditions and no more" {
     == "if below 6 and beam then rest"
 }
 
+test "a change is made to the rule and the condition that it names, and to no other" {
+  text = "if left and beam then rest, if right and inner then extend"
+  expect revised(text, [:set_condition(1, 0, Condition(:outer))])
+    == "if left and beam then rest, if outer and inner then extend"
+  expect revised(text, [:remove_condition(1, 0)])
+    == "if left and beam then rest, if inner then extend"
+  expect revised(text, [:set_action(1, Action(:thicken))])
+    == "if left and beam then rest, if right and inner then thicken"
+}
+
 test "a change to something that has gone does nothing" {
   twice: List<Revision> = [:remove_condition(0, 1), :remove_condition(0, 1)]
   expect revised("if left and beam then rest", twice) == "if left then rest"

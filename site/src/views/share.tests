@@ -36,6 +36,12 @@ test "changes to a link's rules outlast a reload" {
   expect tab.address() == "/" and tab.value("Rule 1, move, amount") == "12"
 }
 
+test "a link can open the first autumn or the last" {
+  (number, expected) = each((1, "Autumn 1: The Crown"), (7, "Autumn 7: The Longboat"))
+  tab = open_tab("/?autumn={number}&rules=fork%2030")
+  expect title(tab) == expected and moves(tab) == ["fork"]
+}
+
 test "a damaged link says so" {
   tab = open_tab(each("/?autumn=8&rules=rest", "/?autumn=1&rules=if%20be", "/?rules=rest"))
   expect tab.is_visible("That link is damaged, so here are your own rules.")
