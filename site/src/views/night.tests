@@ -70,6 +70,44 @@ test "a star's reach is shaded out to two hands" {
   expect color_at(tab, 9.55, 9.0).r >= color_at(tab, 9.95, 9.0).r + 10
 }
 
+test "a star's reach isn't shaded above it" {
+  tab = open_tab("/")
+  expect (color_at(tab, 9.55, 11.0).r - color_at(tab, 9.95, 11.0).r).abs() < 5
+}
+
+// Whether the ruler has a long tick at this height. One may fall across two rows of pixels.
+fn has_tick(tab: BrowserTab, up: F64) -> Bool {
+  (x, y) = (tab.bounding_box(css("canvas")).width - 6.0, pixel(tab, 0.0, up).1)
+  [y - 0.5, y + 0.5].any(row => tab.color_at(css("canvas"), x, row).g > 90)
+}
+
+test "the ruler marks even heights while the rules are being written" {
+  tab = open_tab("/")
+  expect has_tick(tab, 10.0) and not has_tick(tab, 9.0)
+  settle(tab)
+  expect not has_tick(tab, 10.0)
+}
+
+// Whether any pale bone crosses a line down through the grass.
+fn has_debris(tab: BrowserTab, across: F64) -> Bool {
+  List.filled_by(20, step => color_at(tab, across, -8.2 - 0.05 * F64(step))).any(it => it.r > 100)
+}
+
+test "both broken antlers lie in the grass" {
+  tab = open_tab("/")
+  expect not has_debris(tab, -10.5) and not has_debris(tab, 10.5)
+  settle(tab)
+  expect has_debris(tab, -10.5) and has_debris(tab, 10.5)
+}
+
+test "the first crack has a white label with dark writing above it" {
+  tab = open_tab("/")
+  settle(tab)
+  (x, y) = pixel(tab, -0.4, 0.0)
+  row = List.filled_by(30, step => tab.color_at(css("canvas"), x - 30.0 + F64(step), y - 42.0))
+  expect row.any(it => it.g > 240) and row.any(it => it.r < 70)
+}
+
 test "the key to the colors comes with the weight" {
   tab = open_tab("/")
   expect tab.count(css(".legend")) == 0
