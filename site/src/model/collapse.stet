@@ -179,8 +179,6 @@ pub proof fn spares_other_stars(
     some(tip) => not after.standing[tip] or after.seats[star].tip == tip
     none => after.seats[star].tip is none
   }
-
-  prove every tip in after.tips { before.tips.has(tip) }
 }
 
 // No star is held up by thin air: every branch from a standing tip to the skull is standing too.

@@ -18,6 +18,8 @@ pub fn plan(antlers: Antlers, rules: [Rule], stars: [Star]) -> List<Order> {
 
   tips = antlers.tips()
   perches = stars.map(star => star.perch(antlers, tips))
+
+  // `perches` answers both of the questions that a rule can ask about the sky.
   prove every index, star in stars { (perches[index] is none) == is_loose(antlers, star) }
   prove every index, star in stars {
     every tip in tips { (perches[index] == tip) == would_rest_on(antlers, star, tip) }
@@ -38,6 +40,7 @@ pub fn plan(antlers: Antlers, rules: [Rule], stars: [Star]) -> List<Order> {
 
   var orders = List<Order>()
   for done, tip in tips {
+    // The plan is right for the tips so far.
     invariant every order in orders { is_order(antlers, rules, stars, order) }
     invariant every it in tips[..done] {
       rests(antlers, rules, stars, it) or orders.any(order => order.tip == it)
