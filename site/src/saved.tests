@@ -32,6 +32,17 @@ test "the last autumn outlasts a reload too" {
   expect title(tab) == "Autumn 7: The Longboat"
 }
 
+test "choosing an autumn in a tab that was left open keeps the rules written in another" {
+  set_time_limit(2m)
+  stale = open_tab("/")
+  busy = open_tab("/")
+  busy.click("Delete rule 1")
+  busy.close()
+  stale.click("Anvil")
+  stale.reload()
+  expect moves(stale) == ["thicken", "tine_in", "bend_in", "seek"]
+}
+
 test "undoing, redoing and sliding further each lift the sky, and are saved" {
   set_time_limit(2m)
   tab = open_tab("/")

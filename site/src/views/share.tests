@@ -29,6 +29,28 @@ test "looking at a link leaves one's own rules saved, and Undo brings them back"
   expect moves(tab) == ["thicken", "tine_in", "bend_in", "seek"]
 }
 
+test "trying a link under another autumn leaves one's own rules saved" {
+  tab = open_tab("/")
+  tab.click("Delete rule 1")
+  tab.visit("/?autumn=2&rules=fork%2030")
+  tab.click("Anvil")
+  expect moves(tab) == ["fork"]
+  tab.visit("/")
+  expect moves(tab) == ["thicken", "tine_in", "bend_in", "seek"]
+}
+
+test "one's own rules are set aside when a link's are changed, and can be had back" {
+  tab = open_tab("/")
+  tab.click("Delete rule 1")
+  tab.visit("/?autumn=2&rules=fork%2030")
+  tab.type("Rule 1, move, amount", "12")
+  expect tab.is_visible("Your other rules are now under Patterns.")
+  tab.reload()
+  tab.click("Patterns")
+  tab.click("My earlier rules 1")
+  expect moves(tab) == ["thicken", "tine_in", "bend_in", "seek"]
+}
+
 test "changes to a link's rules outlast a reload" {
   tab = open_tab("/?autumn=2&rules=fork%2030")
   tab.type("Rule 1, move, amount", "12")
