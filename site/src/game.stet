@@ -32,7 +32,7 @@ task open_link {
 // The rules carry over from one autumn to the next.
 pub fn go_to(chosen: Int) {
   @year = chosen
-  after_change()
+  after_change(@rules)
 }
 
 pub fn revise(revision: Revision) { change(rules => revising.revise(edit rules, revision)) }
@@ -40,8 +40,9 @@ pub fn revise(revision: Revision) { change(rules => revising.revise(edit rules, 
 // `slider` names the control. A run of changes to the same one is undone as one step.
 pub fn slide(slider: Str, revision: Revision) {
   if @last_slider == slider {
+    before = copy @rules
     revising.revise(edit @rules, revision)
-    after_change()
+    after_change(before)
   } else {
     revise(revision)
   }
@@ -56,25 +57,27 @@ pub fn reorder(move: sortable.Move<Int>) {
 pub fn adopt(pattern: [Rule]) { change(rules => rules = pattern) }
 
 fn change(make_change: fn(edit List<Rule>)) {
-  var changed = @rules
-  make_change(edit changed)
-  if changed != @rules { @history.record(replace(edit @rules, changed)) }
-  after_change()
+  before = copy @rules
+  @history.change(edit @rules, make_change)
+  after_change(before)
 }
 
 pub fn undo_change() {
-  if @history.undo(edit @rules) { after_change() }
+  before = copy @rules
+  if @history.undo(edit @rules) { after_change(before) }
 }
 
 pub fn redo_change() {
-  if @history.redo(edit @rules) { after_change() }
+  before = copy @rules
+  if @history.redo(edit @rules) { after_change(before) }
 }
 
-fn after_change() {
+// `before` is the rules that this tab was showing.
+fn after_change(before: [Rule]) {
   @last_slider = none
   playback.close()
   links.clear_address()
-  saved.keep_draft(@year, @rules)
+  saved.keep_draft(@year, before, @rules)
 }
 
 // A sky only counts as held once the player has seen the replay's ending.

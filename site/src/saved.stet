@@ -1,16 +1,12 @@
 // What's kept in the browser between visits.
-import json { Json }
 import storage
 import ./model/autumns { autumns }
+import ./model/drafts { Draft }
 import ./model/notation
 import ./model/records { Best, Records }
 import ./model/rules { Rule }
 
-// What the player was last working on.
-data Draft { year: Int = 0, rules: Text? = none }
-Draft is Json
-
-live draft = storage.slot("antlers.draft", Draft {})
+live draft = storage.slot("antlers.draft", Draft())
 live records = storage.slot("antlers.records", Records())
 
 pub live is_every_autumn_held = every year in 0..autumns.size { best(year) is not none }
@@ -21,8 +17,8 @@ pub fn draft_year() -> Int? {
 
 pub fn draft_rules() -> List<Rule>? { notation.read(try @draft.value.rules) }
 
-pub fn keep_draft(year: Int, rules: [Rule]) {
-  @draft.set(Draft { year, rules: notation.write(rules) })
+pub fn keep_draft(year: Int, from: [Rule], to: [Rule]) {
+  @draft.change(it => it.keep(year, notation.write(from), notation.write(to)))
 }
 
 pub fn best(year: Int) -> Best? { @records.value.bests.get(year) }

@@ -1,3 +1,4 @@
+import json
 import test_tabs { BrowserTab, css, open_blank_tab, open_tab, wait }
 import ./helpers { caption, moves, settle, tally, title }
 import ./model/patterns { answers }
@@ -12,6 +13,10 @@ fn open_with(key: Str, text: Str) -> BrowserTab {
   tab.store(:local, key, text)
   tab.visit("/")
   tab
+}
+
+fn open_with_rules(rules: Str) -> BrowserTab {
+  open_with("antlers.draft", `{"year":0,"rules":"` + rules + `"}`)
 }
 
 fn awards(tab: BrowserTab) -> List<Text> { tab.texts(css(".award small")) }
@@ -43,6 +48,28 @@ test "choosing an autumn in a tab that was left open keeps the rules written in 
   expect moves(stale) == ["thicken", "tine_in", "bend_in", "seek"]
 }
 
+// The claims on a Draft trust each control to say which rules it changed.
+test "no control loses rules that another tab has saved meanwhile" {
+  set_time_limit(2m)
+  tab = open_tab("/")
+  tab.click("Delete rule 1")
+  tab.type("Rule 2, move, amount", "50")
+  control = each("Anvil", "Add a rule", "Undo", "Redo", "slide", "reorder", "Coral")
+  if control == "Redo" { tab.click("Undo") }
+  tab.store(:local, "antlers.draft", `{"year":0,"rules":"fork 77"}`)
+  match control {
+    "slide" => tab.type("Rule 2, move, amount", "60")
+    "reorder" => {
+      tab.focus("Move thicken")
+      for key in ["space", "down", "space"] { tab.press(key) }
+    }
+    "Coral" => for target in ["Patterns", "Coral"] { tab.click(target) }
+    else => tab.click(control)
+  }
+
+  expect (tab.stored(:local, "antlers.draft") else "").contains("fork 77")
+}
+
 test "undoing, redoing and sliding further each lift the sky, and are saved" {
   set_time_limit(2m)
   tab = open_tab("/")
@@ -58,7 +85,7 @@ test "undoing, redoing and sliding further each lift the sky, and are saved" {
 
 test "a replay that's left to play notes the record when it reaches its ending" {
   set_time_limit(2m)
-  tab = open_with("antlers.draft", json.encode(Draft { rules: notation.write(answers[0]) }))
+  tab = open_with_rules(notation.write(answers[0]))
   tab.set_frame_rate(4)
   tab.click("Let the sky settle")
   wait(5s)
@@ -84,7 +111,7 @@ test "a thrifty record in one tab survives a wasteful one in another" {
   set_time_limit(2m)
   wasteful = open_tab("/")
   wasteful.type("Rule 2, condition 2, amount", "3")
-  thrifty = open_with("antlers.draft", json.encode(Draft { rules: thrifty_rules }))
+  thrifty = open_with_rules(thrifty_rules)
   thrifty.click("Let the sky settle")
   wasteful.click("Let the sky settle")
   thrifty.click("Skip to the end")
@@ -96,7 +123,7 @@ test "a thrifty record in one tab survives a wasteful one in another" {
 test "exactly the thrifty amount earns a gold star, both in the ending and on the autumn's tab" {
   rules = "if perch then rest, if beam and thinner 4 then thicken, "
     + "if longer 5 and fewer 2 then fork 31, seek 10"
-  tab = open_with("antlers.draft", json.encode(Draft { rules }))
+  tab = open_with_rules(rules)
   settle(tab)
   expect caption(tab)
     == "All 6 stars rest on 120 units of bone. That’s thrifty, and earns a gold star."
