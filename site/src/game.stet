@@ -19,7 +19,7 @@ var last_slider: Text? = none
 
 pub live trial = Trial(autumns[@year], @rules)
 
-// A link isn't saved over the player's own draft until they change something, and Undo goes back.
+// A link's rules aren't saved until the player changes them, and Undo goes back to their own.
 task open_link {
   if links.from_address() is some(shared) {
     @year = shared.year
@@ -77,7 +77,9 @@ fn after_change(before: [Rule]) {
   @last_slider = none
   playback.close()
   links.clear_address()
-  saved.keep_draft(@year, before, @rules)
+  if saved.keep_draft(@year, before, @rules) {
+    toasts.show("Your other rules are now under Patterns.")
+  }
 }
 
 // A sky only counts as held once the player has seen the replay's ending.

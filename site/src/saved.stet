@@ -9,6 +9,7 @@ import ./model/rules { Rule }
 live draft = storage.slot("antlers.draft", Draft())
 live records = storage.slot("antlers.records", Records())
 
+pub live rules_set_aside = @draft.value.set_aside.filter_map(text => notation.read(text))
 pub live is_every_autumn_held = every year in 0..autumns.size { best(year) is not none }
 
 pub fn draft_year() -> Int? {
@@ -17,7 +18,8 @@ pub fn draft_year() -> Int? {
 
 pub fn draft_rules() -> List<Rule>? { notation.read(try @draft.value.rules) }
 
-pub fn keep_draft(year: Int, from: [Rule], to: [Rule]) {
+// Returns whether other rules were set aside to make way.
+pub fn keep_draft(year: Int, from: [Rule], to: [Rule]) -> Bool {
   @draft.change(it => it.keep(year, notation.write(from), notation.write(to)))
 }
 

@@ -70,6 +70,14 @@ test "no control loses rules that another tab has saved meanwhile" {
   expect (tab.stored(:local, "antlers.draft") else "").contains("fork 77")
 }
 
+test "when nothing can be saved, the page says so, and doesn't take the old rules for another's" {
+  tab = open_with_rules("fork 30")
+  tab.set_storage_full(true)
+  for angle in ["31", "32"] { tab.type("Rule 1, move, amount", angle) }
+  expect tab.is_visible("Your changes couldn't be saved on this device.")
+  expect not tab.is_visible("Your other rules are now under Patterns.")
+}
+
 test "undoing, redoing and sliding further each lift the sky, and are saved" {
   set_time_limit(2m)
   tab = open_tab("/")

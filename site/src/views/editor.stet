@@ -77,6 +77,9 @@ view Patterns() {
       <menus.MenuItem on.click={game.adopt(best)}>"My best for this autumn"</menus.MenuItem>
     }
     <menus.MenuItem on.click={game.adopt(answers[game.year])}>"Show me an answer"</menus.MenuItem>
+    for index, rules in saved.rules_set_aside key index {
+      <menus.MenuItem on.click={game.adopt(rules)}>"My earlier rules {index + 1}"</menus.MenuItem>
+    }
   </menus.Menu>
 }
 
