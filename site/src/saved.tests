@@ -148,6 +148,17 @@ test "each autumn's record is judged by its own thrifty amount" {
   expect tab.texts(css(".thrifty small")) == ["140"]
 }
 
+test "a record whose rules don't hold the sky earns nothing, and doesn't block one that does" {
+  set_time_limit(2m)
+  rules = each("rest", "fly")
+  tab = open_with("antlers.records", `{"bests":[[0,{"bone":2,"rules":"` + rules + `"}]]}`)
+  expect awards(tab).is_empty()
+  tab.type("Rule 2, condition 2, amount", "3")
+  settle(tab)
+  tab.reload()
+  expect awards(tab) == ["194"]
+}
+
 test "holding the last autumn that was left ends the fable" {
   var others = Records()
   for year in 1..7 { others.note(year, answers[year]) }
