@@ -9,8 +9,11 @@ import ./trial { Trial }
 pub data Best { bone: Int, rules: Text }
 pub Best is Json
 
+// Rules that hold an autumn's sky, and the bone that they use.
+pub data Earned { bone: Int, rules: List<Rule> }
+
 // The key is a position in the list of autumns.
-pub type Records { pub readonly bests: Map<Int, Best> = Map() }
+pub type Records { bests: Map<Int, Best> = Map() }
   // No record is ever lost or made worse.
   claim every method {
     every year, earlier in old @bests {
@@ -21,6 +24,24 @@ pub type Records { pub readonly bests: Map<Int, Best> = Map() }
 pub Records is Json
 
 pub fn Records.new() -> Records { Records {} }
+
+pub fn Records.best(self, year: Int) -> Earned? {
+  require 0 <= year < autumns.size
+
+  // No star is given for a sky that isn't held, or for less bone than it takes.
+  claim if result is some(earned) {
+    tried = Trial(autumns[year], earned.rules)
+    tried.is_held() and tried.bone_used() == earned.bone
+  }
+
+  // Nor is a record that does hold its sky passed over.
+  claim if @bests.get(year) is some(saved) and notation.read(saved.rules) is some(rules) {
+    if Trial(autumns[year], rules).is_held() { result is some(earned) and earned.rules == rules }
+  }
+
+  saved = try @bests.get(year)
+  Earned { bone: saved.bone, rules: notation.read(saved.rules) else [] }
+}
 
 // Keeps these rules if they hold that autumn's sky on less bone than any before. It tries them for
 // itself, so that no caller can have a record noted that wasn't earned.

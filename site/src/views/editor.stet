@@ -62,8 +62,6 @@ pub view Editor() {
 }
 
 view Patterns() {
-  live best_rules = saved.best_rules(game.year)
-
   <menus.Menu class="small">
     view label() {
       <Icon name={icons.book_open}/>
@@ -73,8 +71,8 @@ view Patterns() {
       <menus.MenuItem on.click={game.adopt(pattern.rules)}>{pattern.name}</menus.MenuItem>
     }
     <hr/>
-    if @best_rules is some(best) {
-      <menus.MenuItem on.click={game.adopt(best)}>"My best for this autumn"</menus.MenuItem>
+    if saved.best(game.year) is some(best) {
+      <menus.MenuItem on.click={game.adopt(best.rules)}>"My best for this autumn"</menus.MenuItem>
     }
     <menus.MenuItem on.click={game.adopt(answers[game.year])}>"Show me an answer"</menus.MenuItem>
     for index, rules in saved.rules_set_aside key index {
