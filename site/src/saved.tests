@@ -140,10 +140,13 @@ test "exactly the thrifty amount earns a gold star, both in the ending and on th
 
 test "each autumn's record is judged by its own thrifty amount" {
   // The first two autumns are thrifty on 120 and 140.
-  tab = open_with(
-    "antlers.records",
-    `{"bests":[[0,{"bone":121,"rules":""}],[1,{"bone":140,"rules":""}]]}`,
-  )
+  crown = "if perch and right then rest, if perch and thinner 4 then thicken, if perch then rest, "
+    + "if beam and thinner 4 then thicken, if longer 5 and fewer 2 then fork 25, seek 9"
+  geese = "if perch then rest, if beam and thinner 3 then thicken, "
+    + "if beam and longer 3 then tine_in 52, if beam then bend_in 3, seek 14"
+  var earned = Records()
+  for year, rules in [crown, geese] { earned.note(year, notation.read(rules) else []) }
+  tab = open_with("antlers.records", json.encode(earned))
   expect tab.texts(css(".award")) == ["held on 121", "held thriftily on 140"]
   expect tab.texts(css(".thrifty small")) == ["140"]
 }

@@ -5,7 +5,7 @@ import ./notation
 import ./rules { Rule }
 import ./trial { Trial }
 
-// The rules are in the notation of ./notation.
+// A record as it's saved. The rules are in the notation of ./notation.
 pub data Best { bone: Int, rules: Text }
 pub Best is Json
 
@@ -14,10 +14,12 @@ pub data Earned { bone: Int, rules: List<Rule> }
 
 // The key is a position in the list of autumns.
 pub type Records { bests: Map<Int, Best> = Map() }
-  // No record is ever lost or made worse.
+  // No record that holds its sky is ever lost or made worse.
   claim every method {
     every year, earlier in old @bests {
-      @bests.get(year) is some(best) and (best == earlier or best.bone < earlier.bone)
+      if earned_by(year, earlier) is some(earned) {
+        @bests.get(year) is some(best) and (best == earlier or best.bone < earned.bone)
+      }
     }
   }
 
@@ -34,13 +36,24 @@ pub fn Records.best(self, year: Int) -> Earned? {
     tried.is_held() and tried.bone_used() == earned.bone
   }
 
-  // Nor is a record that does hold its sky passed over.
+  // Its rules are the player's own.
+  claim if result is some(earned) {
+    @bests.get(year) is some(saved) and notation.read(saved.rules) == earned.rules
+  }
+
+  // No record that does hold its sky is passed over.
   claim if @bests.get(year) is some(saved) and notation.read(saved.rules) is some(rules) {
     if Trial(autumns[year], rules).is_held() { result is some(earned) and earned.rules == rules }
   }
 
-  saved = try @bests.get(year)
-  Earned { bone: saved.bone, rules: notation.read(saved.rules) else [] }
+  earned_by(year, try @bests.get(year))
+}
+
+// What's saved may be from a version with other stars, or edited by hand, so it's tried afresh.
+fn earned_by(year: Int, saved: Best) -> Earned? {
+  rules = try notation.read(saved.rules)
+  trial = Trial(try autumns.get(year), rules)
+  if trial.is_held() { Earned { bone: trial.bone_used(), rules } } else { none }
 }
 
 // Keeps these rules if they hold that autumn's sky on less bone than any before. It tries them for
@@ -48,7 +61,7 @@ pub fn Records.best(self, year: Int) -> Earned? {
 pub fn Records.note(edit self, year: Int, rules: [Rule]) {
   require 0 <= year < autumns.size
   spec tried = Trial(autumns[year], rules)
-  spec earlier = (old @bests).get(year)
+  spec earlier = (old self).best(year)
   claim if tried.is_held()
       and (earlier is none or earlier is some(best) and tried.bone_used() < best.bone) {
     @bests.get(year) == Best { bone: tried.bone_used(), rules: notation.write(rules) }
@@ -62,6 +75,6 @@ pub fn Records.note(edit self, year: Int, rules: [Rule]) {
 
   trial = Trial(autumns[year], rules)
   if not trial.is_held() { return }
-  if @bests.get(year) is some(best) and best.bone <= trial.bone_used() { return }
+  if @best(year) is some(best) and best.bone <= trial.bone_used() { return }
   @bests[year] = Best { bone: trial.bone_used(), rules: notation.write(rules) }
 }

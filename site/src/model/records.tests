@@ -24,6 +24,14 @@ test "less bone replaces a record, and more doesn't" {
   expect records.bests.size == 1 and records.bests.get(0) == Best { bone: 86, rules: thrifty_rules }
 }
 
+test "a saved record counts for the bone that its rules really use" {
+  var records = Records()
+  records.bests[0] = Best { bone: each(2, 200), rules: notation.write(answers[0]) }
+  expect records.best(0) == Earned { bone: 194, rules: answers[0] }
+  records.note(0, notation.read(thrifty_rules) else [])
+  expect bones(records) == [(0, 86)]
+}
+
 test "a record that's been saved and read back still holds its sky, on its own bone" {
   year = each(0..autumns.size)
   var records = Records()
