@@ -3,6 +3,9 @@ import ../model/notation
 import ../model/stars { star_at }
 import ../model/trial { eight_cracks, forked_trial, spikes, tried }
 
+const harmless_first_crack = "if perch then rest, if beam and thinner 4 then thicken, "
+  + "if beam and longer 2 then tine_in 42, if beam then bend_in 5, seek 13"
+
 fn told(trial: Trial, event: Event) -> Text {
   words = caption(trial, event)
   "{words.title}: {words.text}"
@@ -67,6 +70,14 @@ test "the advice is about reach when no star was lost to a crack" {
     Trial(Autumn { ..autumn, stars }, notation.read("if thinner 2 then thicken, fork 32") else [])
   expect trial.crack_count() == 1
   expect caption(trial, :ending).text.starts_with("1 of 2 stars fell. The bone ran out")
+}
+
+test "a first crack whose star was saved isn't blamed for those that a later one drops" {
+  trial = tried(3, harmless_first_crack)
+  expect caption(trial, :falling(0)).text.ends_with("away. Iron slips to another tip.")
+  expect trial.strain(0, trial.crack(1)) == 114 and trial.strain(1, trial.crack(1)) == 114
+  expect caption(trial, :ending).text
+    == "3 of 6 stars fell. The right beam, at the skull, gave way in crack 2. Try more girth there."
 }
 
 expect listed(["A", "B", "C"]) == "A, B and C"
