@@ -65,6 +65,27 @@ pub fn Trial.strain(self, stage: Int, branch: Int) -> Int {
   loads.strain(@branches()[branch], @stages[stage].loads[branch])
 }
 
+// The stage whose crack is to blame for stars that fell, if any is.
+pub fn Trial.costly_crack(self) -> Int? {
+  spec last = @stages[@stages.size - 1]
+
+  // A crack is only blamed if it took the tip from under a star that ended up on the ground.
+  claim if result is some(stage) {
+    0 <= stage < @stages.size - 1 and any star, seat in last.seats {
+      seat.tip is none and @stages[stage].seats[star].tip != @stages[stage + 1].seats[star].tip
+    }
+  }
+
+  // None is blamed only if the stars that fell never had a tip.
+  claim if result is none {
+    every star, seat in last.seats {
+      if seat.tip is none { @stages[0].seats[star].tip is none }
+    }
+  }
+
+  if @last_stage().held_count() < @stages[0].held_count() { 0 } else { none }
+}
+
 // The branch that breaks at the end of a stage, which mustn't be the last.
 pub fn Trial.crack(self, stage: Int) -> Int {
   claim @stages[stage].crack == result

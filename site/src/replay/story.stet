@@ -108,8 +108,8 @@ fn praise(trial: Trial) -> Text {
 
 // A crack whose stars all found other tips isn't what lost the sky.
 fn advice(trial: Trial) -> Text {
-  if trial.last_stage().held_count() < trial.stages[0].held_count() {
-    "The {place_of(trial, trial.crack(0))} gave way first. Try more girth there."
+  if trial.costly_crack() is some(stage) {
+    "The {place_of(trial, trial.crack(stage))} gave way first. Try more girth there."
   } else if trial.bone_used() == trial.autumn.ration {
     "The bone ran out with stars still loose. Try fewer forks, less girth or sharper bends."
   } else {
