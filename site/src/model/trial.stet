@@ -65,7 +65,7 @@ pub fn Trial.strain(self, stage: Int, branch: Int) -> Int {
   loads.strain(@branches()[branch], @stages[stage].loads[branch])
 }
 
-// The stage whose crack is to blame for stars that fell, if any is.
+// The first stage whose crack is to blame for a star that fell, if any is.
 pub fn Trial.costly_crack(self) -> Int? {
   spec last = @stages[@stages.size - 1]
 
@@ -83,7 +83,18 @@ pub fn Trial.costly_crack(self) -> Int? {
     }
   }
 
-  if @last_stage().held_count() < @stages[0].held_count() { 0 } else { none }
+  for stage in 0..@stages.size - 1 {
+    invariant every star, seat in last.seats {
+      if seat.tip is none { @stages[stage].seats[star].tip == @stages[0].seats[star].tip }
+    }
+
+    (before, after) = (@stages[stage].seats, @stages[stage + 1].seats)
+    for star, seat in @last_stage().seats {
+      if seat.tip is none and before[star].tip != after[star].tip { return stage }
+    }
+  }
+
+  none
 }
 
 // The branch that breaks at the end of a stage, which mustn't be the last.

@@ -106,10 +106,10 @@ fn praise(trial: Trial) -> Text {
   "A thrifty stag could do it with {trial.autumn.thrifty}."
 }
 
-// A crack whose stars all found other tips isn't what lost the sky.
 fn advice(trial: Trial) -> Text {
   if trial.costly_crack() is some(stage) {
-    "The {place_of(trial, trial.crack(stage))} gave way first. Try more girth there."
+    when = if stage == 0 { "first" } else { "in crack {stage + 1}" }
+    "The {place_of(trial, trial.crack(stage))} gave way {when}. Try more girth there."
   } else if trial.bone_used() == trial.autumn.ration {
     "The bone ran out with stars still loose. Try fewer forks, less girth or sharper bends."
   } else {
