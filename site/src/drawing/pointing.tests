@@ -1,5 +1,6 @@
 import ../model/trial { tried }
 import ../replay/timeline { Cue }
+import ./scene { Light }
 import ./staging
 
 test "each of two stars that overlap on neighboring tips can be pointed at" {
@@ -9,4 +10,19 @@ test "each of two stars that overlap on neighboring tips can be pointed at" {
   (haw, sloe) = (scene.lights[2].place, scene.lights[3].place)
   expect (haw - sloe).length() < 0.4
   expect subject_at(scene, haw) == :star(2) and subject_at(scene, sloe) == :star(3)
+}
+
+test "however stars crowd, a number points to its own star, or to one painted right over it" (
+  stars: List<(u8, u8, u8)>,
+) {
+  lights = stars.map(((across, down, weight)) => Light {
+    place: Vector { x: F64(across % 8) / 5.0, y: F64(down % 8) / 5.0 },
+    weight: 1 + weight % 9,
+  })
+
+  scene = Scene { bones: [], lights, figure: [] }
+  for light in lights {
+    topmost = lights.find_last_where(it => it.place == light.place) else panic("it's among them")
+    expect subject_at(scene, light.place) == :star(topmost)
+  }
 }
