@@ -166,3 +166,28 @@ test "a tapped star keeps its note after the finger lifts" {
   tab.finger_up()
   expect tab.is_visible("Cinder, 2 stones")
 }
+
+fn note_after(tab: BrowserTab, key: Str) -> List<Text> {
+  tab.press(key)
+  tab.texts(css(".note > *"))
+}
+
+test "the arrow keys give a star's or a branch's figures, beside it" {
+  tab = open_tab("/")
+  tab.focus("Crown")
+  for _ in 0..5 {
+    if not tab.is_focused(css("canvas")) { tab.press("tab") }
+  }
+
+  expect tab.is_focused(css("canvas"))
+  expect note_after(tab, "right")[0] == "Ember, 2 stones"
+  expect note_after(tab, "right")
+    == ["Rowan, 1 stone", "Height 13 · spread 5", "Has a tip within reach"]
+  (_, y) = pixel(tab, -5.0, 13.0)
+  expect 0.0 < tab.bounding_box(css(".note")).y - tab.bounding_box(css("canvas")).y - y < 40.0
+  expect note_after(tab, "left")[0] == "Ember, 2 stones"
+  expect note_after(tab, "up")[0] == "Main beam, the bud"
+  expect note_after(tab, "up")[2] == "Height 1.36 · spread 1.86 · lean 44°"
+  expect note_after(tab, "down")[0] == "Main beam, the bud"
+  expect note_after(tab, "tab").is_empty()
+}
