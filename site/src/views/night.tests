@@ -1,5 +1,8 @@
 import test_tabs { BrowserTab, TestColor, css, open_blank_tab, open_tab }
 import ../helpers { color_at, pixel, settle }
+import ../model/notation
+import ../model/trial { tried }
+import ../replay/timeline { Event }
 
 with test_tabs
 
@@ -190,4 +193,30 @@ test "the arrow keys give a star's or a branch's figures, beside it" {
   expect note_after(tab, "up")[2] == "Height 1.36 · spread 1.86 · lean 44°"
   expect note_after(tab, "down")[0] == "Main beam, the bud"
   expect note_after(tab, "tab").is_empty()
+}
+
+test "the keys reach the note of every star and standing branch, before and during a replay" {
+  set_time_limit(2m)
+  rules = "if above 2 then rest, if left and thinner 3 then thicken, fork 40"
+  trial = tried(6, rules)
+  expect trial.crack_count() > 0 and trial.last_stage().standing.any(stands => stands)
+  moments: List<(Int, Event?, Int)> = [(0, none, 0), (4, :cracking(0), 0), (5, :falling(0), 1)]
+  (steps, event, stage) = moments[each(0..3)]
+  tab = open_tab("/?autumn=7&rules={rules}")
+  if steps > 0 { tab.click("Let the sky settle") }
+  for _ in 0..steps { tab.click("Step forward") }
+  tab.focus(css("canvas"))
+
+  var subjects = List.filled_by(9, star => Subject.star(star))
+  for branch, stands in trial.stages[stage].standing {
+    if stands { subjects.push(:branch(branch)) }
+  }
+
+  wanted = subjects.map(subject => {
+    note = notes.describe(trial, notation.read(rules) else [], event, subject)
+    "{note.title}, {note.lines.join(", ")}"
+  })
+
+  found = subjects.map(it => note_after(tab, if it is :star(_) { "left" } else { "up" }).join(", "))
+  expect found.sorted() == wanted.sorted()
 }
