@@ -13,6 +13,17 @@ pub fn subject_at(scene: Scene, point: Vector) -> Subject? {
   if distance_to(bone, point) <= leeway { :branch(bone.branch) } else { none }
 }
 
+// The middle of a star or a branch, unless it has gone from the scene.
+pub fn place_of(scene: Scene, subject: Subject) -> Vector? {
+  match subject {
+    :star(index) => scene.lights.get(index)?.place
+    :branch(index) => {
+      bone = try scene.bones.first_where(it => it.branch == index)
+      bone.foot.toward(bone.end, 0.5)
+    }
+  }
+}
+
 // Stars can overlap, so this takes the nearest, or the last to be painted of those that tie.
 fn star_at(lights: [Light], point: Vector) -> Int? {
   var star: Int? = none, nearest = 0.0

@@ -18,7 +18,7 @@ pub view Help() {
       </header>
       <p>
         "Write rules that put a tip under every star, on branches strong enough to bear them. "
-        "Point at any branch or star to see its figures."
+        "Point at any branch or star to see its figures, or tab to the picture and use the arrow keys."
       </p>
       <Laws/>
       <Glossary/>

@@ -1,5 +1,20 @@
 .night { position: relative; overflow: hidden }
-canvas { position: absolute; width: 100%; height: 100% }
+canvas { position: absolute; width: 100%; height: 100%; outline-offset: -2px }
+
+.keys {
+  display: none;
+  position: absolute;
+  inset: auto auto 0.4rem 0.4rem;
+  margin: 0;
+  padding: 0.35rem 0.55rem;
+  border-radius: 8px;
+  background: #0c0f26cc;
+  color: var(--dim);
+  font-size: 0.8rem;
+  pointer-events: none;
+}
+
+canvas:focus-visible + .keys { display: block }
 
 .note {
   position: absolute;

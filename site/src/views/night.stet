@@ -3,6 +3,7 @@ import browser
 import ../drawing/picture
 import ../drawing/pointing
 import ../drawing/staging
+import ../drawing/touring
 import ../drawing/vector { Vector }
 import ../game
 import ../playback
@@ -13,9 +14,12 @@ import ./legend { Legend }
 const max_density = 2.0
 const room_for_card = 140.0
 
-// These two are in the page's pixels.
+// The player asks about something by pointing at it, or by stepping to it with the arrow keys.
+type Asking = pointer(Vector) | keys(Subject)
+
+// The size and a pointer are in the page's pixels.
 var size = Vector {}
-var pointer: Vector? = none
+var asking: Asking? = none
 
 // The id of the rule whose branches are picked out.
 var spotlit_rule: Int? = none
@@ -25,16 +29,42 @@ live scene = match playback.cue {
   none => staging.drafting(game.trial, @spotlit_rule)
 }
 
-live subject: Subject? = if @pointer is some(pixel) and not playback.is_playing {
-  pointing.subject_at(@scene, @scene.camera.from_canvas(pixel, @size))
-} else {
-  none
+live subject: Subject? = match @asking {
+  _ if playback.is_playing => none
+  some(:pointer(pixel)) => pointing.subject_at(@scene, @scene.camera.from_canvas(pixel, @size))
+  some(:keys(chosen)) => chosen
+  none => none
+}
+
+// Where the card goes. A branch that the keys chose may since have gone.
+live anchor: Vector? = match @asking {
+  some(:pointer(pixel)) => pixel
+  some(:keys(chosen)) =>
+    pointing.place_of(@scene, chosen).map(place => @scene.camera.to_canvas(place, @size))
+  none => none
 }
 
 live description = "A stag under {game.trial.autumn.constellation}, whose antlers have "
   + game.trial.stages[0].tips.size.with_noun("tip", "tips")
 
 pub fn spotlight(rule: Int?) { @spotlit_rule = rule }
+
+fn point(event: PointerEvent) { @asking = :pointer(Vector { x: event.x, y: event.y }) }
+
+fn step(event: KeyEvent) {
+  if event.alt or event.ctrl or event.meta { return }
+  chosen = match event.key {
+    "ArrowRight" => touring.next(touring.stars(@scene), @subject)
+    "ArrowLeft" => touring.previous(touring.stars(@scene), @subject)
+    "ArrowUp" => touring.next(touring.limbs(@scene, game.trial.branches()), @subject)
+    "ArrowDown" => touring.previous(touring.limbs(@scene, game.trial.branches()), @subject)
+    else => return
+  }
+
+  event.prevent_default()
+  playback.pause()
+  @asking = chosen.map(it => Asking.keys(it))
+}
 
 fn follow_size(canvas: HTMLCanvasElement) {
   ResizeObserver(_ => @size = Vector { x: F64(canvas.client_width), y: F64(canvas.client_height) })
@@ -62,27 +92,35 @@ pub view Night() {
       role="img"
       aria-label={@description}
       on.mount={follow_size(element)}
-      on.pointerdown={@pointer = Vector { x: event.x, y: event.y }}
-      on.pointermove={@pointer = Vector { x: event.x, y: event.y }}
-      on.pointerleave={if not event.touch { @pointer = none }}
-      on.pointercancel={@pointer = none}
+      aria-describedby="night-keys"
+      tabindex="0"
+      on.pointerdown={point(event)}
+      on.pointermove={point(event)}
+      on.pointerleave={if not event.touch { @asking = none }}
+      on.pointercancel={@asking = none}
+      on.keydown={step(event)}
+      on.blur={if @asking is some(:keys(_)) { @asking = none }}
     ></canvas>
+    <p id="night-keys" class="keys">"← → for each star, ↑ ↓ for each branch"</p>
     if playback.cue is some(cue) and cue.event is not :growing | :sinking { <Legend/> }
-    if @subject is some(subject) and @pointer is some(pointer) {
-      <Card subject={subject} pointer={pointer}/>
-    }
+    <div aria-live="polite">
+      if @subject is some(subject) and @anchor is some(anchor) {
+        <Card subject={subject} anchor={anchor}/>
+      }
+    </div>
   </div>
 }
 
-// The card goes below the pointer if it fits, where it hides less of the antlers.
-view Card(subject: Subject, pointer: Vector) {
+// The card goes below its anchor if it fits, where it hides less of the antlers. It stays in the
+// picture even for a branch that has grown out of it.
+view Card(subject: Subject, anchor: Vector) {
   live note = notes.describe(game.trial, game.rules, playback.cue?.event, subject)
 
   <div
     class="note"
-    class.above={pointer.y > @size.y - room_for_card}
-    style.--x="{pointer.x}px"
-    style.top="{pointer.y}px"
+    class.above={anchor.y > @size.y - room_for_card}
+    style.--x="{anchor.x}px"
+    style.top="{anchor.y.clamp(0.0, @size.y)}px"
   >
     <strong>{@note.title}</strong>
     for line in @note.lines { <p>{line}</p> }

@@ -197,7 +197,7 @@ test "the arrow keys give a star's or a branch's figures, beside it" {
 
 test "the keys reach the note of every star and standing branch, before and during a replay" {
   set_time_limit(2m)
-  rules = "if above 2 then rest, if left and thinner 3 then thicken, fork 40"
+  rules = "if forked 2 then rest, if left and thinner 3 then thicken, fork 20"
   trial = tried(6, rules)
   expect trial.crack_count() > 0 and trial.last_stage().standing.any(stands => stands)
   moments: List<(Int, Event?, Int)> = [(0, none, 0), (4, :cracking(0), 0), (5, :falling(0), 1)]
@@ -219,4 +219,14 @@ test "the keys reach the note of every star and standing branch, before and duri
 
   found = subjects.map(it => note_after(tab, if it is :star(_) { "left" } else { "up" }).join(", "))
   expect found.sorted() == wanted.sorted()
+}
+
+test "a branch that the keys chose has its note in the picture, until an Undo takes it away" {
+  tab = open_tab("/?autumn=1&rules=if%20below%206%20then%20bend_up%2060")
+  tab.click("Remove Rule 1, condition 1")
+  tab.focus(css("canvas"))
+  expect note_after(tab, "down")[1] == "Girth 1 · length 100 · forks 0"
+  expect tab.bounding_box(css(".note")).y >= tab.bounding_box(css("canvas")).y
+  expect note_after(tab, "control+z").is_empty()
+  expect note_after(tab, "up")[0] == "Main beam, the bud"
 }
