@@ -115,6 +115,17 @@ test "an autumn is only marked once its sky is seen to be held" {
   expect awards(tab) == ["194"] and tab.count(css(".thrifty")) == 0
 }
 
+test "a screen reader is told a record's bone, at every width" {
+  set_time_limit(2m)
+  tab = open_with_rules(notation.write(answers[0]))
+  settle(tab)
+  for width in [1300, 1100, 800, 560, 360] {
+    tab.resize(width, 800)
+    expect tab.texts(css(".award")) == ["held on 194"]
+    expect not tab.overflows_horizontally(css("html"))
+  }
+}
+
 test "a thrifty record in one tab survives a wasteful one in another" {
   set_time_limit(2m)
   wasteful = open_tab("/")
