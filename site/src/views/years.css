@@ -6,8 +6,10 @@
 .thrifty { color: var(--gold) }
 .thrifty :global(svg) { fill: currentcolor }
 
+/* There's no room for the amount here, but a screen reader still needs it to end its sentence. */
 @media (width < 75rem) {
-  .award small { display: none }
+  .award { position: relative }
+  .award small { position: absolute; width: 1px; height: 1px; overflow: hidden; clip-path: inset(50%) }
 }
 
 @media (width < 60rem) {
