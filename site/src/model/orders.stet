@@ -12,7 +12,7 @@ pub data Order { tip: Int, rule: Int, action: Action, goal: Point? }
 data Outlook { is_perch: Bool, nearest_loose: Point? }
 
 // An order for each tip that isn't resting, oldest first. All the tips see the same antlers, so
-// under a symmetrical sky the two sides grow alike.
+// under a symmetrical sky the two sides grow alike until a tie parts them, as over a middle star.
 pub fn plan(antlers: Antlers, rules: [Rule], stars: [Star]) -> List<Order> {
   claim is_plan(antlers, rules, stars, result)
 
