@@ -13,6 +13,11 @@ pub fn delete_rules(tab: BrowserTab) {
   for _ in 0..tab.count(css(".rule")) { tab.click("Delete rule 1") }
 }
 
+pub fn pick(tab: BrowserTab, pattern: Str) {
+  tab.click("Patterns")
+  tab.click(pattern)
+}
+
 pub fn title(tab: BrowserTab) -> Text { tab.texts(css(".caption h2")).join("") }
 pub fn caption(tab: BrowserTab) -> Text { tab.texts(css(".caption p")).join("") }
 
