@@ -26,4 +26,4 @@ pub fn keep_draft(year: Int, from: [Rule], to: [Rule]) -> Bool {
 
 pub fn best(year: Int) -> Earned? { @bests[year] }
 
-pub fn note_held(year: Int, rules: [Rule]) { @records.change(it => it.note(year, rules)) }
+pub fn note_held(year: Int, rules: [Rule]) { @records.change(it => it.note(year, rules, none)) }

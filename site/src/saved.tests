@@ -156,7 +156,7 @@ test "each autumn's record is judged by its own thrifty amount" {
   geese = "if perch then rest, if beam and thinner 3 then thicken, "
     + "if beam and longer 3 then tine_in 52, if beam then bend_in 3, seek 14"
   var earned = Records()
-  for year, rules in [crown, geese] { earned.note(year, notation.read(rules) else []) }
+  for year, rules in [crown, geese] { earned.note(year, notation.read(rules) else [], none) }
   tab = open_with("antlers.records", json.encode(earned))
   expect tab.texts(css(".award")) == ["held on 121", "held thriftily on 140"]
   expect tab.texts(css(".thrifty small")) == ["140"]
@@ -175,7 +175,7 @@ test "a record whose rules don't hold the sky earns nothing, and doesn't block o
 
 test "holding the last autumn that was left ends the fable" {
   var others = Records()
-  for year in 1..7 { others.note(year, answers[year]) }
+  for year in 1..7 { others.note(year, answers[year], none) }
   tab = open_with("antlers.records", json.encode(others))
   tab.type("Rule 2, condition 2, amount", "3")
   settle(tab)
@@ -187,7 +187,7 @@ test "the fable doesn't end while any autumn is left" {
   left = each(0, 6)
   var others = Records()
   for year in 0..7 {
-    if year != left { others.note(year, answers[year]) }
+    if year != left { others.note(year, answers[year], none) }
   }
 
   tab = open_with("antlers.records", json.encode(others))

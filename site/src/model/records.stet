@@ -57,16 +57,26 @@ fn earned_by(year: Int, saved: Best) -> Earned? {
 }
 
 // Keeps these rules if they hold that autumn's sky on less bone than any before. It tries them for
-// itself, so that no caller can have a record noted that wasn't earned.
-pub fn Records.note(edit self, year: Int, rules: [Rule]) {
+// itself, so that no caller can have a record noted that wasn't earned. `borrowed` is the rules of
+// someone else's link, if the tab was opened from one.
+pub fn Records.note(edit self, year: Int, rules: [Rule], borrowed: Text?) {
   require 0 <= year < autumns.size
   spec tried = Trial(autumns[year], rules)
   spec earlier = (old self).best(year)
   claim if tried.is_held()
+      and borrowed != notation.write(rules)
       and (earlier is none or earlier is some(best) and tried.bone_used() < best.bone) {
     @bests.get(year) == Best { bone: tried.bone_used(), rules: notation.write(rules) }
   } else {
     identical(self, old self)
+  }
+
+  // Borrowed rules never become a record, or displace one, under any autumn.
+  claim if borrowed is some(theirs) {
+    every any_year: Int {
+      @bests.get(any_year) == (old @bests).get(any_year)
+        or @bests.get(any_year) is some(best) and best.rules != theirs
+    }
   }
 
   claim every other: Int {

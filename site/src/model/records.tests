@@ -9,18 +9,18 @@ fn bones(records: Records) -> List<(Int, Int)> {
 
 test "rules are only noted for an autumn that they hold" {
   var records = Records()
-  records.note(0, first_rules)
-  records.note(6, answers[0])
+  records.note(0, first_rules, none)
+  records.note(6, answers[0], none)
   expect records.bests.is_empty()
-  records.note(0, answers[0])
+  records.note(0, answers[0], none)
   expect bones(records) == [(0, 194)]
 }
 
 test "less bone replaces a record, and more doesn't" {
   var records = Records()
-  records.note(0, answers[0])
-  records.note(0, notation.read(thrifty_rules) else [])
-  records.note(0, answers[0])
+  records.note(0, answers[0], none)
+  records.note(0, notation.read(thrifty_rules) else [], none)
+  records.note(0, answers[0], none)
   expect records.bests.size == 1 and records.bests.get(0) == Best { bone: 86, rules: thrifty_rules }
 }
 
@@ -28,14 +28,14 @@ test "a saved record counts for the bone that its rules really use" {
   var records = Records()
   records.bests[0] = Best { bone: each(2, 200), rules: notation.write(answers[0]) }
   expect records.best(0) == Earned { bone: 194, rules: answers[0] }
-  records.note(0, notation.read(thrifty_rules) else [])
+  records.note(0, notation.read(thrifty_rules) else [], none)
   expect bones(records) == [(0, 86)]
 }
 
 test "a record that's been saved and read back still holds its sky, on its own bone" {
   year = each(0..autumns.size)
   var records = Records()
-  records.note(year, answers[year].map(rule => Rule { ..rule, id: 9 - rule.id }))
+  records.note(year, answers[year].map(rule => Rule { ..rule, id: 9 - rule.id }), none)
   best = json.decode<Records>(json.encode(records)).bests.get(year) else panic("it wasn't noted")
   trial = Trial(autumns[year], notation.read(best.rules) else [])
   expect trial.is_held() and trial.bone_used() == best.bone
