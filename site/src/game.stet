@@ -18,11 +18,13 @@ pub var history = undo.History<List<Rule>>.new()
 var last_slider: Text? = none
 
 pub live trial = Trial(autumns[@year], @rules)
+pub live is_borrowed = saved.is_borrowed(@rules)
 
 // A link's rules aren't saved until the player changes them, and Undo goes back to their own.
 task open_link {
   if links.from_address() is some(shared) {
     @year = shared.year
+    if saved.draft_rules() != shared.rules { saved.borrow(shared.rules) }
     if shared.rules != @rules { @history.record(replace(edit @rules, shared.rules)) }
   } else if links.is_in_address() {
     toasts.show("That link is damaged, so here are your own rules.", kind: :warning)

@@ -1,4 +1,4 @@
-import test_tabs { BrowserTab, css, open_tab }
+import test_tabs { BrowserTab, css, open_blank_tab, open_tab }
 import ./helpers { caption, pick, settle, tally, title }
 
 with test_tabs
@@ -39,4 +39,65 @@ test "a friend's link leaves my record alone, until I change its rules" {
   settle(tab)
   expect caption(tab).starts_with("All 6 stars rest on 120 units of bone. These rules are borrowed")
   expect awards(tab) == ["held on 124"]
+}
+
+test "my own link earns my star" {
+  set_time_limit(2m)
+  tab = open_tab("/")
+  pick(tab, "Oak")
+  tab.type("Rule 3, condition 1, amount", "5")
+  tab.type("Rule 3, condition 2, amount", "2")
+  tab.type("Rule 3, move, amount", "31")
+  tab.click("Share")
+  address = tab.value(css("input[readonly]"))
+  expect address.ends_with(link_to(1, friends_rules))
+  tab.visit(link_to(1, friends_rules))
+  settle(tab)
+  expect awards(tab) == ["held thriftily on 120"]
+  expect caption(tab).ends_with("earns a gold star.")
+}
+
+test "a link's rules stay borrowed, however the tab comes back to them" {
+  set_time_limit(2m)
+  tab = open_tab(link_to(1, friends_rules))
+  way = each("reload", "undo and redo", "edit, undo and reload", "write them again")
+  match way {
+    "reload" => tab.reload()
+    "undo and redo" => for step in ["Undo", "Redo"] { tab.click(step) }
+    "edit, undo and reload" => {
+      for step in ["Delete rule 1", "Undo"] { tab.click(step) }
+      tab.reload()
+    }
+    else => {
+      // The new rule has another id than the link's had.
+      for step in ["Delete rule 1", "Add a rule"] { tab.click(step) }
+      tab.type("Rule 3, condition 1", "perch")
+      tab.type("Rule 3, move", "rest")
+      tab.focus("Move rest")
+      for key in ["space", "up", "up", "space"] { tab.press(key) }
+    }
+  }
+
+  settle(tab)
+  expect caption(tab).starts_with("All 6 stars rest on 120 units of bone. These rules are borrowed")
+  expect awards(tab).is_empty()
+}
+
+test "a link's rules are borrowed even when nothing can be saved" {
+  tab = open_blank_tab()
+  tab.set_storage_full(true)
+  tab.visit(link_to(1, friends_rules))
+  settle(tab)
+  expect caption(tab).ends_with("so they set no record.") and awards(tab).is_empty()
+}
+
+test "rules that are borrowed in one tab can be my own in another" {
+  set_time_limit(2m)
+  mine = open_tab(link_to(1, friends_rules.replace("fork 31", "fork 32")))
+  watching = open_tab(link_to(1, friends_rules))
+  settle(watching)
+  expect awards(watching).is_empty()
+  mine.type("Rule 3, move, amount", "31")
+  settle(mine)
+  expect awards(mine) == ["held thriftily on 120"]
 }

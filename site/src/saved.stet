@@ -8,6 +8,11 @@ import ./model/rules { Rule }
 
 live draft = storage.slot("antlers.draft", Draft())
 live records = storage.slot("antlers.records", Records())
+
+// The rules of the link that this tab was opened from, unless they were the player's own. Each tab
+// has its own, and a reload doesn't make them the player's.
+live loan = storage.slot<Text?>("antlers.borrowed", none, area: :session, shows_notice: false)
+
 live bests = List.filled_by(autumns.size, year => @records.value.best(year))
 
 pub live rules_set_aside = @draft.value.set_aside.filter_map(text => notation.read(text))
@@ -24,6 +29,12 @@ pub fn keep_draft(year: Int, from: [Rule], to: [Rule]) -> Bool {
   @draft.change(it => it.keep(year, notation.write(from), notation.write(to)))
 }
 
+pub fn borrow(rules: [Rule]) { @loan.set(notation.write(rules)) }
+pub fn is_borrowed(rules: [Rule]) -> Bool { @loan.value == notation.write(rules) }
+
 pub fn best(year: Int) -> Earned? { @bests[year] }
 
-pub fn note_held(year: Int, rules: [Rule]) { @records.change(it => it.note(year, rules, none)) }
+pub fn note_held(year: Int, rules: [Rule]) {
+  borrowed = copy @loan.value
+  @records.change(it => it.note(year, rules, borrowed))
+}

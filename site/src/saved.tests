@@ -174,12 +174,18 @@ test "a record whose rules don't hold the sky earns nothing, and doesn't block o
 }
 
 test "holding the last autumn that was left ends the fable" {
+  set_time_limit(2m)
   var others = Records()
   for year in 1..7 { others.note(year, answers[year], none) }
   tab = open_with("antlers.records", json.encode(others))
   tab.type("Rule 2, condition 2, amount", "3")
   settle(tab)
   expect caption(tab).ends_with("the sky begins to rise.")
+
+  // Borrowed rules don't get the credit.
+  tab.visit("/?autumn=2&rules={notation.write(answers[1])}")
+  settle(tab)
+  expect caption(tab).ends_with("so they set no record.")
 }
 
 test "the fable doesn't end while any autumn is left" {

@@ -83,6 +83,7 @@ pub fn Records.note(edit self, year: Int, rules: [Rule], borrowed: Text?) {
     other == year or @bests.get(other) == (old @bests).get(other)
   }
 
+  if borrowed == notation.write(rules) { return }
   trial = Trial(autumns[year], rules)
   if not trial.is_held() { return }
   if @best(year) is some(best) and best.bone <= trial.bone_used() { return }

@@ -4,14 +4,14 @@ import ./timeline { Event }
 
 pub data Caption { title: Text, text: Text }
 
-pub fn caption(trial: Trial, event: Event) -> Caption {
+pub fn caption(trial: Trial, event: Event, is_borrowed: Bool = false) -> Caption {
   match event {
     :growing => Caption { title: "The antlers grow", text: tell_growth(trial) }
     :sinking => Caption { title: "The sky sinks", text: tell_sinking(trial) }
     :bearing => Caption { title: "The weight comes down", text: tell_weight(trial) }
     :cracking(stage) => Caption { title: crack_title(trial, stage), text: tell_crack(trial, stage) }
     :falling(stage) => Caption { title: crack_title(trial, stage), text: tell_fall(trial, stage) }
-    :ending => Caption { title: verdict(trial), text: tell_ending(trial) }
+    :ending => Caption { title: verdict(trial), text: tell_ending(trial, is_borrowed) }
   }
 }
 
@@ -91,14 +91,25 @@ fn verdict(trial: Trial) -> Text {
   "{trial.autumn.constellation} {fate}"
 }
 
-fn tell_ending(trial: Trial) -> Text {
+fn tell_ending(trial: Trial, is_borrowed: Bool) -> Text {
   star_count = trial.autumn.stars.size
   if trial.is_held() {
-    return "All {star_count} stars rest on {trial.bone_used()} units of bone. {praise(trial)}"
+    award = if is_borrowed {
+      "These rules are borrowed, so they set no record."
+    } else {
+      praise(trial)
+    }
+
+    return "All {star_count} stars rest on {trial.bone_used()} units of bone. {award}"
   }
 
   fallen = star_count - trial.last_stage().held_count()
-  "{fallen} of {star_count} stars fell. {advice(trial)}"
+  var text = "{fallen} of {star_count} stars fell. {advice(trial)}"
+  if is_borrowed {
+    text.add(" These rules are borrowed, and use {trial.bone_used()} units of bone.")
+  }
+
+  text
 }
 
 fn praise(trial: Trial) -> Text {

@@ -61,6 +61,14 @@ test "the gold star is earned on exactly the thrifty amount, and not on one unit
   expect caption(trial, :ending).text.ends_with("on 8 units of bone. {praise}")
 }
 
+test "borrowed rules get their verdict and their bone, even in defeat" {
+  expect caption(spikes(5, 6), :ending, is_borrowed: true) == Caption {
+    title: "The Test is broken",
+    text: caption(spikes(5, 6), :ending).text
+      + " These rules are borrowed, and use 12 units of bone.",
+  }
+}
+
 test "the advice is about reach when no star was lost to a crack" {
   expect caption(spikes(1, 1), :ending).text
     == "1 of 3 stars fell. There’s bone to spare. Try growing more tips toward the loose stars."

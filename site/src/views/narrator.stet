@@ -10,12 +10,14 @@ import ../saved
 const scrubber_steps = 400
 
 live caption = match playback.cue {
-  some(cue) => story.caption(game.trial, cue.event)
+  some(cue) => story.caption(game.trial, cue.event, is_borrowed: game.is_borrowed)
   none => Caption {
     title: "Autumn {game.year + 1}: {game.trial.autumn.constellation}",
     text: game.trial.autumn.tale,
   }
 }
+
+live is_fable_over = game.trial.is_held() and not game.is_borrowed and saved.is_every_autumn_held
 
 pub view Narrator() {
   <section class="narrator" aria-label="The story" tabindex="-1">
@@ -23,7 +25,7 @@ pub view Narrator() {
       <h2>{@caption.title}</h2>
       <p>
         {@caption.text}
-        if playback.is_ending and game.trial.is_held() and saved.is_every_autumn_held {
+        if playback.is_ending and @is_fable_over {
           " You’ve held all seven autumns, and the sky begins to rise."
         }
       </p>
