@@ -18,6 +18,14 @@ pub fn pick(tab: BrowserTab, pattern: Str) {
   tab.click(pattern)
 }
 
+// The entries under Patterns for rules that were set aside.
+pub fn earlier_entries(tab: BrowserTab) -> List<Text> {
+  tab.click("Patterns")
+  entries = tab.texts(css("[role=menuitem]")).filter(it => it.starts_with("My earlier rules"))
+  tab.press("escape")
+  entries
+}
+
 pub fn title(tab: BrowserTab) -> Text { tab.texts(css(".caption h2")).join("") }
 pub fn caption(tab: BrowserTab) -> Text { tab.texts(css(".caption p")).join("") }
 

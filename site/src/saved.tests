@@ -1,6 +1,6 @@
 import json
 import test_tabs { BrowserTab, css, open_blank_tab, open_tab, wait }
-import ./helpers { caption, moves, settle, tally, title }
+import ./helpers { caption, earlier_entries, moves, pick, settle, tally, title }
 import ./model/patterns { answers }
 
 with test_tabs
@@ -46,6 +46,37 @@ test "choosing an autumn in a tab that was left open keeps the rules written in 
   stale.click("Anvil")
   stale.reload()
   expect moves(stale) == ["thicken", "tine_in", "bend_in", "seek"]
+}
+
+// The starting rules, with the first one deleted.
+const my_four: List<Text> = ["thicken", "tine_in", "bend_in", "seek"]
+
+test "comparing my rules with a link's by Undo and Redo doesn't lose them" {
+  set_time_limit(2m)
+  tab = open_tab("/")
+  tab.click("Delete rule 1")
+  tab.visit("/?autumn=2&rules=fork%2030")
+  tab.click("Undo")
+  tab.click("Redo")
+  expect moves(tab) == ["fork"]
+  tab.reload()
+  expect earlier_entries(tab) == ["My earlier rules 1"]
+  expect moves(tab) == my_four
+}
+
+test "picking from Patterns sets my rules aside, once" {
+  set_time_limit(2m)
+  tab = open_tab("/")
+  tab.click("Delete rule 1")
+  pick(tab, "Coral")
+  pick(tab, "Oak")
+  tab.reload()
+  expect moves(tab) == ["rest", "thicken", "fork", "seek"]
+  expect earlier_entries(tab) == ["My earlier rules 1"]
+  pick(tab, "My earlier rules 1")
+  expect moves(tab) == my_four
+  pick(tab, "Coral")
+  expect earlier_entries(tab) == ["My earlier rules 1"]
 }
 
 // The claims on a Draft trust each control to say which rules it changed.
