@@ -79,7 +79,7 @@ fn after_change(before: [Rule]) {
   @last_slider = none
   playback.close()
   links.clear_address()
-  if saved.keep_draft(@year, before, @rules) {
+  if saved.keep_draft(@year, before, @rules, false) {
     toasts.show("Your other rules are now under Patterns.")
   }
 }

@@ -1,7 +1,7 @@
 // What's kept in the browser between visits.
 import storage
 import ./model/autumns { autumns }
-import ./model/drafts { Draft }
+import ./model/drafts { Draft, Step }
 import ./model/notation
 import ./model/records { Earned, Records }
 import ./model/rules { Rule }
@@ -24,9 +24,11 @@ pub fn draft_year() -> Int? {
 
 pub fn draft_rules() -> List<Rule>? { notation.read(try @draft.value.rules) }
 
-// Returns whether other rules were set aside to make way.
-pub fn keep_draft(year: Int, from: [Rule], to: [Rule]) -> Bool {
-  @draft.change(it => it.keep(year, notation.write(from), notation.write(to)))
+// Returns whether any rules were set aside.
+pub fn keep_draft(year: Int, from: [Rule], to: [Rule], is_swap: Bool) -> Bool {
+  step = Step { from: notation.write(from), to: notation.write(to), is_swap }
+  borrowed = copy @loan.value
+  @draft.change(it => it.keep(year, step, borrowed))
 }
 
 pub fn borrow(rules: [Rule]) { @loan.set(notation.write(rules)) }

@@ -1,4 +1,5 @@
 import json
+import random
 import test_tabs { BrowserTab, css, open_blank_tab, open_tab, wait }
 import ./helpers { caption, earlier_entries, moves, pick, settle, tally, title }
 import ./model/patterns { answers }
@@ -238,4 +239,57 @@ test "the fable doesn't end while any autumn is left" {
 test "a damaged draft gives a fresh start" {
   tab = open_with("antlers.draft", each("[", `{"year":7,"rules":"fly"}`))
   expect title(tab) == "Autumn 1: The Crown" and tally(tab) == ["108 of 200", "6 of 6"]
+}
+
+// The rules that the editor shows, as the Share link gives them.
+fn shown_rules(tab: BrowserTab) -> Text {
+  tab.click("Share")
+  address = tab.value(css("input[readonly]"))
+  tab.press("escape")
+  (address.cut_text("&rules=").1 else "").replace("%20", " ").replace("%2C", ",")
+}
+
+fn saved_draft(tab: BrowserTab) -> Draft {
+  json.decode<Draft>(tab.stored(:local, "antlers.draft") else "\{}")
+}
+
+// The claims on a Draft also trust each control to say whether it edits rules or swaps them. Here
+// a player's own rules are one fork, and `undos` and `redos` say whether each step is a swap.
+test "through any edits, picks, undos and redos, just my rules that were swapped out are set aside" {
+  set_time_limit(4m)
+  var rng = random.new(each(1, 2, 3))
+  tab = open_with_rules("fork 10")
+  tab.visit("/?autumn=1&rules=fork%205")
+  var undos: List<Bool> = [true], redos = List<Bool>(), set_aside = List<Text>()
+  var shown = shown_rules(tab), is_sliding = false
+  for turn in 0..24 {
+    before = copy shown
+    choice = if turn == 0 { 0 } else { rng.below(7) }
+    var is_swap = false
+    if choice <= 1 and undos.pop() is some(was_swap) {
+      tab.click("Undo")
+      redos.push(was_swap)
+      (is_swap, is_sliding) = (was_swap, false)
+    } else if choice <= 3 and redos.pop() is some(was_swap) {
+      tab.click("Redo")
+      undos.push(was_swap)
+      (is_swap, is_sliding) = (was_swap, false)
+    } else if choice <= 4 and before.starts_with("fork") and before != "fork 5" {
+      tab.type("Rule 1, move, amount", "{11 + turn}")
+      if not is_sliding { undos.push(false) }
+      (redos, is_sliding) = ([], true)
+    } else {
+      entry = rng.below(set_aside.size + 1)
+      pick(tab, if entry == 0 { "Coral" } else { "My earlier rules {entry}" })
+      (is_swap, is_sliding) = (shown_rules(tab) != before, false)
+      if is_swap { (undos, redos) = (undos + [true], []) }
+    }
+
+    shown = shown_rules(tab)
+    is_mine = before.starts_with("fork") and before != "fork 5"
+    if is_swap and is_mine and not set_aside.has(before) { set_aside.push(before) }
+    kept = saved_draft(tab)
+    expect kept.set_aside == set_aside
+    expect (kept.rules == shown) == (shown != "fork 5")
+  }
 }
