@@ -11,12 +11,17 @@ import ./model/trial { Trial }
 import ./playback
 import ./saved
 
+// The rules as Undo remembers them. `swaps` counts the times that they've been replaced whole, so a
+// step between two versions is an edit exactly if they agree on it.
+pub data Version { rules: List<Rule>, swaps: Int = 0 }
+
 // A position in `autumns`.
 pub var year = saved.draft_year() else 0
-pub var rules: List<Rule> = saved.draft_rules() else patterns.first_rules
-pub var history = undo.History<List<Rule>>.new()
+var version = Version { rules: saved.draft_rules() else patterns.first_rules }
+pub var history = undo.History<Version>.new()
 var last_slider: Text? = none
 
+pub live rules = @version.rules
 pub live trial = Trial(autumns[@year], @rules)
 pub live is_borrowed = saved.is_borrowed(@rules)
 
@@ -25,7 +30,7 @@ task open_link {
   if links.from_address() is some(shared) {
     @year = shared.year
     if saved.draft_rules() != shared.rules { saved.borrow(shared.rules) }
-    if shared.rules != @rules { @history.record(replace(edit @rules, shared.rules)) }
+    swap_in(shared.rules)
   } else if links.is_in_address() {
     toasts.show("That link is damaged, so here are your own rules.", kind: :warning)
   }
@@ -34,7 +39,7 @@ task open_link {
 // The rules carry over from one autumn to the next.
 pub fn go_to(chosen: Int) {
   @year = chosen
-  after_change(@rules)
+  after_change(@version)
 }
 
 pub fn revise(revision: Revision) { change(rules => revising.revise(edit rules, revision)) }
@@ -42,8 +47,8 @@ pub fn revise(revision: Revision) { change(rules => revising.revise(edit rules, 
 // `slider` names the control. A run of changes to the same one is undone as one step.
 pub fn slide(slider: Str, revision: Revision) {
   if @last_slider == slider {
-    before = copy @rules
-    revising.revise(edit @rules, revision)
+    before = copy @version
+    revising.revise(edit @version.rules, revision)
     after_change(before)
   } else {
     revise(revision)
@@ -56,30 +61,40 @@ pub fn reorder(move: sortable.Move<Int>) {
   change(rules => move.apply(edit rules, rule => rule.id))
 }
 
-pub fn adopt(pattern: [Rule]) { change(rules => rules = pattern) }
+pub fn adopt(pattern: [Rule]) {
+  before = copy @version
+  swap_in(pattern)
+  after_change(before)
+}
+
+fn swap_in(others: [Rule]) {
+  if others == @rules { return }
+  next = Version { rules: others, swaps: @version.swaps + 1 }
+  @history.record(replace(edit @version, next))
+}
 
 fn change(make_change: fn(edit List<Rule>)) {
-  before = copy @rules
-  @history.change(edit @rules, make_change)
+  before = copy @version
+  @history.change(edit @version, it => make_change(edit it.rules))
   after_change(before)
 }
 
 pub fn undo_change() {
-  before = copy @rules
-  if @history.undo(edit @rules) { after_change(before) }
+  before = copy @version
+  if @history.undo(edit @version) { after_change(before) }
 }
 
 pub fn redo_change() {
-  before = copy @rules
-  if @history.redo(edit @rules) { after_change(before) }
+  before = copy @version
+  if @history.redo(edit @version) { after_change(before) }
 }
 
-// `before` is the rules that this tab was showing.
-fn after_change(before: [Rule]) {
+// `before` is what this tab was showing.
+fn after_change(before: Version) {
   @last_slider = none
   playback.close()
   links.clear_address()
-  if saved.keep_draft(@year, before, @rules, false) {
+  if saved.keep_draft(@year, before.rules, @rules, before.swaps != @version.swaps) {
     toasts.show("Your other rules are now under Patterns.")
   }
 }

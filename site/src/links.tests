@@ -1,5 +1,5 @@
 import test_tabs { BrowserTab, css, open_blank_tab, open_tab }
-import ./helpers { caption, pick, settle, tally, title }
+import ./helpers { caption, earlier_entries, pick, settle, tally, title }
 
 with test_tabs
 
@@ -16,7 +16,7 @@ test "a friend's link leaves my record alone, until I change its rules" {
   tab = open_tab("/")
   pick(tab, "Show me an answer")
   settle(tab)
-  expect awards(tab) == ["held on 194"]
+  expect awards(tab) == ["held on 194"] and earlier_entries(tab).is_empty()
 
   tab.visit(link_to(2, friends_rules))
   tab.click("Crown held on 194")

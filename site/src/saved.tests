@@ -59,7 +59,7 @@ test "comparing my rules with a link's by Undo and Redo doesn't lose them" {
   tab.visit("/?autumn=2&rules=fork%2030")
   tab.click("Undo")
   tab.click("Redo")
-  expect moves(tab) == ["fork"]
+  expect moves(tab) == ["fork"] and tab.is_visible("Your other rules are now under Patterns.")
   tab.reload()
   expect earlier_entries(tab) == ["My earlier rules 1"]
   expect moves(tab) == my_four
@@ -69,7 +69,9 @@ test "picking from Patterns sets my rules aside, once" {
   set_time_limit(2m)
   tab = open_tab("/")
   tab.click("Delete rule 1")
+  expect not tab.is_visible("Your other rules are now under Patterns.")
   pick(tab, "Coral")
+  expect tab.is_visible("Your other rules are now under Patterns.")
   pick(tab, "Oak")
   tab.reload()
   expect moves(tab) == ["rest", "thicken", "fork", "seek"]

@@ -8,7 +8,7 @@ import ./rules { Rule }
 pub type Draft {
   pub readonly year: Int = 0,
   pub readonly rules: Text? = none,
-  // Rules that made way for a link's or another tab's, oldest first.
+  // Rules that were replaced whole, oldest first.
   pub readonly set_aside: List<Text> = [],
 }
 
@@ -33,8 +33,11 @@ pub data Step { from: Text, to: Text, is_swap: Bool = false }
 pub fn Draft.keep(edit self, year: Int, step: Step, borrowed: Text?) -> Bool {
   spec is_change = step.from != step.to
   spec edited = if is_change and not step.is_swap { step.from } else { none }
-  spec replaced =
-    if is_change and step.is_swap and borrowed != step.from { step.from } else { none }
+  spec replaced = if is_change and step.is_swap and borrowed != step.from {
+    step.from
+  } else {
+    none
+  }
 
   claim @year == year
   claim if not is_change or step.is_swap and borrowed == step.to {
@@ -67,11 +70,24 @@ pub fn Draft.keep(edit self, year: Int, step: Step, borrowed: Text?) -> Bool {
 
   @year = year
   if step.from == step.to { return false }
-  displaced = replace(edit @rules, step.to) else return false
-  if displaced == step.from or displaced == step.to { return false }
+  is_from_set_aside = step.is_swap and borrowed != step.from and @put_aside(step.from)
 
-  // Two tabs that take turns only swap places here, and don't fill the list.
-  @set_aside.retain(rules => rules != step.from and rules != displaced)
-  @set_aside.push(displaced)
+  // Going back to a link's rules doesn't make them the player's.
+  if step.is_swap and borrowed == step.to { return is_from_set_aside }
+  displaced = replace(edit @rules, step.to) else return is_from_set_aside
+  if displaced == step.to or not step.is_swap and displaced == step.from {
+    return is_from_set_aside
+  }
+
+  if not @put_aside(displaced) { return is_from_set_aside }
+
+  // Two tabs that take turns only trade places here, and don't fill the list.
+  if not step.is_swap and borrowed != step.from { @set_aside.retain(rules => rules != step.from) }
+  true
+}
+
+fn Draft.put_aside(edit self, rules: Text) -> Bool {
+  if ready_made.has(rules) or @set_aside.has(rules) { return false }
+  @set_aside.push(rules)
   true
 }
