@@ -12,7 +12,12 @@ import ./views/share { Share }
 import ./views/years { Years }
 
 // Nothing else on the page can write over the records.
-claim never uses Storage.set except [saved.keep_draft, saved.borrow, saved.note_held]
+claim never uses Storage.set except [
+  saved.keep_draft,
+  saved.remove_entry,
+  saved.borrow,
+  saved.note_held,
+]
 
 type Shortcut = undo | redo
 

@@ -15,7 +15,12 @@ live loan = storage.slot<Text?>("antlers.borrowed", none, area: :session, shows_
 
 live bests = List.filled_by(autumns.size, year => @records.value.best(year))
 
-pub live rules_set_aside = @draft.value.set_aside.filter_map(text => notation.read(text))
+// Rules that were set aside. An entry goes by its saved text, since another tab may renumber them.
+pub data Entry { text: Text, rules: List<Rule> }
+
+pub live entries =
+  @draft.value.set_aside.filter_map(text => Entry { text, rules: try notation.read(text) })
+
 pub live is_every_autumn_held = @bests.all(best => best is not none)
 
 pub fn draft_year() -> Int? {
@@ -30,6 +35,8 @@ pub fn keep_draft(year: Int, from: [Rule], to: [Rule], is_swap: Bool) -> Bool {
   borrowed = copy @loan.value
   @draft.change(it => it.keep(year, step, borrowed))
 }
+
+pub fn remove_entry(text: Text) { @draft.change(it => it.remove_entry(text)) }
 
 pub fn borrow(rules: [Rule]) { @loan.set(notation.write(rules)) }
 pub fn is_borrowed(rules: [Rule]) -> Bool { @loan.value == notation.write(rules) }

@@ -1,6 +1,6 @@
 import json
 import random
-import test_tabs { BrowserTab, css, open_blank_tab, open_tab, wait }
+import test_tabs { BrowserTab, css, open_blank_tab, open_tab, role, wait }
 import ./helpers { caption, earlier_entries, moves, pick, settle, tally, title }
 import ./model/patterns { answers }
 
@@ -65,7 +65,7 @@ test "comparing my rules with a link's by Undo and Redo doesn't lose them" {
   expect moves(tab) == my_four
 }
 
-test "picking from Patterns sets my rules aside, once" {
+test "picking from Patterns sets my rules aside once, until I remove them" {
   set_time_limit(2m)
   tab = open_tab("/")
   tab.click("Delete rule 1")
@@ -80,6 +80,49 @@ test "picking from Patterns sets my rules aside, once" {
   expect moves(tab) == my_four
   pick(tab, "Coral")
   expect earlier_entries(tab) == ["My earlier rules 1"]
+  pick(tab, "Remove my earlier rules 1")
+  tab.reload()
+  expect earlier_entries(tab).is_empty() and moves(tab) == ["rest", "thicken", "fork", "bend_up"]
+}
+
+test "the keys remove just the entry that was chosen, from a draft that an older page saved" {
+  tab = open_with(
+    "antlers.draft",
+    `{"year":0,"rules":"rest","set_aside":["fly","fork 11"," fork 12","fork 13"]}`,
+  )
+  tab.press_in("Patterns", "enter")
+  for key in ["end", "up", "up"] { tab.press(key) }
+  expect tab.is_focused("Remove my earlier rules 2")
+  tab.press("enter")
+  expect tab.is_visible("Removed those rules from Patterns.") and tab.is_focused("Patterns")
+  expect saved_draft(tab).set_aside == ["fly", "fork 11", "fork 13"] and moves(tab) == ["rest"]
+}
+
+test "on a phone, each of twenty entries can be picked and removed" {
+  set_time_limit(4m)
+  forks = List.filled_by(20, index => "fork {11 + index}")
+  tab = open_blank_tab()
+  tab.add_touch_screen()
+  tab.resize(360, 640)
+  tab.store(:local, "antlers.draft", `{"year":0,"rules":"","set_aside":` + json.encode(forks) + "}")
+  tab.visit("/")
+  tab.tap("Patterns")
+  menu = tab.bounding_box(role(:menu))
+  expect menu.x >= 0.0 and menu.x + menu.width <= 360.0
+  expect menu.y >= 0.0 and menu.y + menu.height <= 640.0
+  tab.scroll_by(role(:menu), 0.0, 2000.0)
+  last = tab.bounding_box("My earlier rules 20")
+  expect menu.y <= last.y and last.y + last.height <= menu.y + menu.height
+  tab.press("escape")
+  for number in reverse 1..=20 {
+    for target in ["Patterns", "My earlier rules {number}"] { tab.tap(target) }
+    expect tab.value("Rule 1, move, amount") == "{10 + number}"
+  }
+
+  for number in reverse 1..=20 {
+    for target in ["Patterns", "Remove my earlier rules {number}"] { tab.tap(target) }
+    expect saved_draft(tab).set_aside == forks[..number - 1]
+  }
 }
 
 // The claims on a Draft trust each control to say which rules it changed.

@@ -86,6 +86,16 @@ pub fn Draft.keep(edit self, year: Int, step: Step, borrowed: Text?) -> Bool {
   true
 }
 
+// Removes the entry for these rules, and nothing else.
+pub fn Draft.remove_entry(edit self, rules: Text) {
+  claim @year == old @year and @rules == old @rules
+  claim every other: Text {
+    @set_aside.has(other) == ((old @set_aside).has(other) and other != rules)
+  }
+
+  @set_aside.retain(other => other != rules)
+}
+
 fn Draft.put_aside(edit self, rules: Text) -> Bool {
   if ready_made.has(rules) or @set_aside.has(rules) { return false }
   @set_aside.push(rules)

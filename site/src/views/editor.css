@@ -29,6 +29,8 @@
 
 footer { display: flex; flex-wrap: wrap; gap: 0.4rem; padding: 0.6rem 1rem; border-top: 1px solid var(--line) }
 
+.entry { display: grid; grid-template-columns: minmax(0, 1fr) auto; gap: 0.5rem }
+
 @media (width < 60rem) {
   .editor { border: 0; border-top: 1px solid var(--line) }
 }

@@ -2,6 +2,7 @@
 import icons { Icon }
 import extra/sortable { Sortable }
 import widgets/menus
+import widgets/toasts
 import ../game
 import ../model/patterns { answers, patterns }
 import ../model/rules { Rule, max_rules }
@@ -61,6 +62,11 @@ pub view Editor() {
   </aside>
 }
 
+fn remove(entry: saved.Entry) {
+  saved.remove_entry(entry.text)
+  toasts.show("Removed those rules from Patterns.")
+}
+
 view Patterns() {
   <menus.Menu class="small">
     view label() {
@@ -75,8 +81,15 @@ view Patterns() {
       <menus.MenuItem on.click={game.adopt(best.rules)}>"My best for this autumn"</menus.MenuItem>
     }
     <menus.MenuItem on.click={game.adopt(answers[game.year])}>"Show me an answer"</menus.MenuItem>
-    for index, rules in saved.rules_set_aside key index {
-      <menus.MenuItem on.click={game.adopt(rules)}>"My earlier rules {index + 1}"</menus.MenuItem>
+    for index, entry in saved.entries key index {
+      <div class="entry" role="none">
+        <menus.MenuItem on.click={game.adopt(entry.rules)}>
+          "My earlier rules {index + 1}"
+        </menus.MenuItem>
+        <menus.MenuItem aria-label="Remove my earlier rules {index + 1}" on.click={remove(entry)}>
+          <Icon name={icons.trash}/>
+        </menus.MenuItem>
+      </div>
     }
   </menus.Menu>
 }
