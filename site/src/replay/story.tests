@@ -1,5 +1,6 @@
-import ../model/autumns { Autumn }
+import ../model/autumns { Autumn, autumns }
 import ../model/notation
+import ../model/patterns { first_rules }
 import ../model/stars { star_at }
 import ../model/trial { eight_cracks, forked_trial, spikes, tried }
 
@@ -86,6 +87,21 @@ test "a first crack whose star was saved isn't blamed for those that a later one
   expect trial.strain(0, trial.crack(1)) == 114 and trial.strain(1, trial.crack(1)) == 114
   expect caption(trial, :ending).text
     == "3 of 6 stars fell. The right beam, at the skull, gave way in crack 2. Try more girth there."
+}
+
+fn first_ending(year: Int) -> Caption { caption(Trial(autumns[year], first_rules), :ending) }
+
+test "the ending names the stars that no tip reached, as well as the crack that it blames" {
+  expect first_ending(1).text
+    == "7 of 7 stars fell. No tip reached Straggler. "
+      + "The right antler’s inner tine, 8 hands from the skull, gave way first. Try more girth there."
+
+  // Pivot falls too, but it had a tip.
+  expect first_ending(4).text
+    == "3 of 5 stars fell. No tip reached Barley or Salt. "
+      + "The right antler’s inner tine, 3 hands from the skull, gave way first. Try more girth there."
+  expect first_ending(0).text
+    == "6 of 6 stars fell. The left beam, at the skull, gave way first. Try more girth there."
 }
 
 expect listed(["A", "B", "C"]) == "A, B and C"
