@@ -1,7 +1,8 @@
 import ../model/autumns { Autumn, autumns }
 import ../model/notation
 import ../model/patterns { first_rules }
-import ../model/stars { star_at }
+import ../model/plain_growth { lively_rules }
+import ../model/stars { Star, star_at }
 import ../model/trial { eight_cracks, forked_trial, spikes, tried }
 
 const harmless_first_crack = "if perch then rest, if beam and thinner 4 then thicken, "
@@ -102,6 +103,36 @@ test "the ending names the stars that no tip reached, as well as the crack that 
       + "The right antler’s inner tine, 3 hands from the skull, gave way first. Try more girth there."
   expect first_ending(0).text
     == "6 of 6 stars fell. The left beam, at the skull, gave way first. Try more girth there."
+}
+
+// This measures the antlers as they grew, and doesn't look at the collapse.
+fn is_reached(trial: Trial, star: Star) -> Bool {
+  for index, branch in trial.branches() {
+    (across, down) = (star.place.x - branch.end.x, star.place.y - branch.end.y)
+    is_near = down >= 0 and across * across + down * down <= 200 * 200
+    if is_near and trial.branches().all(other => other.parent != index) { return true }
+  }
+
+  false
+}
+
+test "any ending names just the stars that no tip reached, and any crack that cost a star" (
+  seed: Int,
+  is_borrowed: Bool,
+) {
+  for autumn in autumns {
+    for rules in [lively_rules(seed), first_rules] {
+      trial = Trial(autumn, rules)
+      text = caption(trial, :ending, is_borrowed: is_borrowed).text
+      unreached = (text.cut_text("No tip reached ").1 else "").cut('.').0
+      for star in autumn.stars {
+        expect unreached.contains(star.name) == not is_reached(trial, star)
+      }
+
+      expect text.contains("No tip") == autumn.stars.any(star => not is_reached(trial, star))
+      expect text.contains("gave way") == (trial.costly_crack() is not none)
+    }
+  }
 }
 
 expect listed(["A", "B", "C"]) == "A, B and C"
