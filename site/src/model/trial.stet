@@ -5,7 +5,7 @@ import ./collapse { Stage, is_collapse, settle }
 import ./growth { Growth, grow }
 import ./loads
 import ./rules { Rule }
-import ./stars { is_within_reach }
+import ./stars { Star, is_within_reach }
 
 pub type Trial {
   pub readonly autumn: Autumn,
@@ -63,6 +63,18 @@ pub fn Trial.strain(self, stage: Int, branch: Int) -> Int {
   claim result == loads.strain(@growth.antlers.branches[branch], @stages[stage].loads[branch])
 
   loads.strain(@branches()[branch], @stages[stage].loads[branch])
+}
+
+// The stars that had no tip within reach even before anything broke.
+pub fn Trial.unreached_stars(self) -> List<Star> {
+  spec antlers = @growth.antlers
+  claim every star: Star {
+    result.has(star) == (@autumn.stars.has(star) and every tip, branch in antlers.branches {
+      not (is_tip(antlers, tip) and is_within_reach(star, branch.end))
+    })
+  }
+
+  @stages[0].seats.filter(seat => seat.tip is none).map(seat => seat.star)
 }
 
 // The first stage whose crack is to blame for a star that fell, if any is.

@@ -29,9 +29,7 @@ fn tell_sinking(trial: Trial) -> Text {
   "No tip is within reach of {listed(missed)}."
 }
 
-fn missed_stars(trial: Trial) -> List<Text> {
-  trial.stages[0].seats.filter(seat => seat.tip is none).map(seat => seat.star.name)
-}
+fn missed_stars(trial: Trial) -> List<Text> { trial.unreached_stars().map(star => star.name) }
 
 fn tell_weight(trial: Trial) -> Text {
   var on_skull = 0
@@ -104,7 +102,10 @@ fn tell_ending(trial: Trial, is_borrowed: Bool) -> Text {
   }
 
   fallen = star_count - trial.last_stage().held_count()
-  var text = "{fallen} of {star_count} stars fell. {advice(trial)}"
+  var text = "{fallen} of {star_count} stars fell."
+  missed = missed_stars(trial)
+  if not missed.is_empty() { text.add(" No tip reached {listed(missed, joiner: "or")}.") }
+  text.add(" {advice(trial)}")
   if is_borrowed {
     text.add(" These rules are borrowed, and use {trial.bone_used()} units of bone.")
   }
@@ -134,7 +135,7 @@ fn sentence(names: [Text], one_does: Str, many_do: Str) -> Text {
 }
 
 // Such as "Ember, Rowan and Haw".
-fn listed(names: [Text]) -> Text {
+fn listed(names: [Text], joiner: Str = "and") -> Text {
   if names.size < 2 { return names.join("") }
-  "{names[..names.size - 1].join(", ")} and {names[names.size - 1]}"
+  "{names[..names.size - 1].join(", ")} {joiner} {names[names.size - 1]}"
 }

@@ -24,7 +24,7 @@ test "a collapse is told from growth to verdict" {
     == "The first crack: The right beam, at the skull, is bent to 116% of what it can bear."
   expect told(trial, :falling(0)) == "The first crack: 3 hands of antler break away. Right falls."
   expect told(trial, :ending)
-    == "The Test is broken: 2 of 3 stars fell. "
+    == "The Test is broken: 2 of 3 stars fell. No tip reached High. "
       + "The right beam, at the skull, gave way first. Try more girth there."
 }
 
@@ -73,13 +73,15 @@ test "borrowed rules get their verdict and their bone, even in defeat" {
 
 test "the advice is about reach when no star was lost to a crack" {
   expect caption(spikes(1, 1), :ending).text
-    == "1 of 3 stars fell. There’s bone to spare. Try growing more tips toward the loose stars."
+    == "1 of 3 stars fell. No tip reached High. "
+      + "There’s bone to spare. Try growing more tips toward the loose stars."
   autumn = forked_trial().autumn
   stars = autumn.stars + [star_at(0, 900)]
   trial =
     Trial(Autumn { ..autumn, stars }, notation.read("if thinner 2 then thicken, fork 32") else [])
   expect trial.crack_count() == 1
-  expect caption(trial, :ending).text.starts_with("1 of 2 stars fell. The bone ran out")
+  expect caption(trial, :ending).text
+    .starts_with("1 of 2 stars fell. No tip reached Star. The bone ran out")
 }
 
 test "a first crack whose star was saved isn't blamed for those that a later one drops" {

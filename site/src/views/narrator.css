@@ -10,6 +10,9 @@
   outline: none;
 }
 
+/* But a long ending takes the room that it needs, so that none of it is hidden. */
+.narrator.ending { height: auto; min-height: 7.75rem }
+
 .caption { max-height: 100%; overflow-y: auto; scrollbar-width: thin }
 h2 { margin: 0; color: var(--gold); font: 1.4rem / 1.25 var(--font-heading) }
 p { margin: 0; max-width: 46rem; font-size: 0.92rem; line-height: 1.4 }
@@ -26,7 +29,7 @@ p { margin: 0; max-width: 46rem; font-size: 0.92rem; line-height: 1.4 }
 .scrubber i { position: absolute; top: 50%; width: 2px; height: 1rem; translate: -50% -50%; background: var(--ember) }
 
 @media (width < 40rem) {
-  .narrator { grid-template: 1fr auto auto / minmax(0, 1fr); gap: 0.4rem; height: auto; min-height: 11.5rem; padding: 0.6rem 1rem 0.75rem; align-items: start }
+  .narrator, .narrator.ending { grid-template: 1fr auto auto / minmax(0, 1fr); gap: 0.4rem; height: auto; min-height: 11.5rem; padding: 0.6rem 1rem 0.75rem; align-items: start }
   h2 { font-size: 1.2rem }
   .onward > button { flex: 1 }
 }

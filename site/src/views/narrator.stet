@@ -20,7 +20,7 @@ live caption = match playback.cue {
 live is_fable_over = game.trial.is_held() and not game.is_borrowed and saved.is_every_autumn_held
 
 pub view Narrator() {
-  <section class="narrator" aria-label="The story" tabindex="-1">
+  <section class="narrator" class.ending={playback.is_ending} aria-label="The story" tabindex="-1">
     <div class="caption" role="status">
       <h2>{@caption.title}</h2>
       <p>

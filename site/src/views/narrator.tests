@@ -1,4 +1,4 @@
-import test_tabs { open_tab, wait }
+import test_tabs { css, open_tab, wait }
 import ../helpers { caption, settle, title }
 
 with test_tabs
@@ -60,4 +60,20 @@ test "with reduced motion, the sky settles at once" {
   tab.set_reduced_motion(true)
   tab.click("Let the sky settle")
   expect title(tab) == "The Crown has fallen"
+}
+
+test "the longest ending shows in full, at every width" {
+  set_time_limit(2m)
+  tab = open_tab("/?autumn=7&rules=bend_out%2060")
+  settle(tab)
+  expect caption(tab)
+    == "9 of 9 stars fell. "
+      + "No tip reached Stern, Rudder, Keel, Masthead, Ballast, Oar, Prow, Sheet or Sail. "
+      + "The bone ran out with stars still loose. Try fewer forks, less girth or sharper bends. "
+      + "These rules are borrowed, and use 300 units of bone."
+  for width in [1280, 960, 700, 360] {
+    tab.resize(width, 800)
+    (words, room) = (tab.bounding_box(css(".caption p")), tab.bounding_box(css(".caption")))
+    expect words.y + words.height <= room.y + room.height + 0.5
+  }
 }
