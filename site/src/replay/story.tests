@@ -107,6 +107,11 @@ test "the ending names the stars that no tip reached, as well as the crack that 
     == "6 of 6 stars fell. The left beam, at the skull, gave way first. Try more girth there."
 }
 
+test "the Geese and the Scales are plural" {
+  expect [1, 4, 0].map(year => first_ending(year).title)
+    == ["The Geese have fallen", "The Scales are broken", "The Crown has fallen"]
+}
+
 // This measures the antlers as they grew, and doesn't look at the collapse.
 fn is_reached(trial: Trial, star: Star) -> Bool {
   for index, branch in trial.branches() {
