@@ -4,6 +4,8 @@ import ./stars { Star }
 
 pub data Autumn {
   constellation: Text,
+  // Whether its name takes "are" and "have".
+  is_plural: Bool,
   tale: Text,
   ration: Size,
   // To hold the sky on this much bone, or less, is thrifty.
@@ -23,6 +25,7 @@ fn star(name: Str, across: Int, up: Int, weight: u8) -> Star {
 
 const crown = Autumn {
   constellation: "The Crown",
+  is_plural: false,
   tale: "The sky sinks a little every autumn, and one stag means to hold it up. Let it settle on "
     + "his antlers, see what gives way, and mend his rules.",
   ration: 200,
@@ -40,6 +43,7 @@ const crown = Autumn {
 
 const geese = Autumn {
   constellation: "The Geese",
+  is_plural: true,
   tale: "They fly south in a wide V. The leader is low and near, and the stragglers are a long "
     + "way out.",
   ration: 220,
@@ -58,6 +62,7 @@ const geese = Autumn {
 
 const ladle = Autumn {
   constellation: "The Ladle",
+  is_plural: false,
   tale: "It hangs crooked, with most of its weight in the bowl. The two antlers needn’t be alike.",
   ration: 200,
   thrifty: 135,
@@ -75,6 +80,7 @@ const ladle = Autumn {
 
 const anvil = Autumn {
   constellation: "The Anvil",
+  is_plural: false,
   tale: "Bone bears any weight that’s straight above it. It’s the sideways distance that "
     + "breaks a branch.",
   ration: 170,
@@ -92,6 +98,7 @@ const anvil = Autumn {
 
 const scales = Autumn {
   constellation: "The Scales",
+  is_plural: true,
   tale: "A star on one side of a fork can balance a star on the other. But only one antler "
     + "gets the heaviest.",
   ration: 170,
@@ -108,6 +115,7 @@ const scales = Autumn {
 
 const adder = Autumn {
   constellation: "The Adder",
+  is_plural: false,
   tale: "It lies coiled across the whole valley. Fork early, and don’t let a tine grow too "
     + "thin.",
   ration: 230,
@@ -127,6 +135,7 @@ const adder = Autumn {
 
 const longboat = Autumn {
   constellation: "The Longboat",
+  is_plural: false,
   tale: "The sky has never been so low, or so heavy. Hold this, and it will rise again in "
     + "spring.",
   ration: 300,

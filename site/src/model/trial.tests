@@ -14,6 +14,7 @@ pub fn spikes(left_weight: u8, right_weight: u8) -> Trial {
   ]
   autumn = Autumn {
     constellation: "The Test",
+    is_plural: false,
     tale: "",
     ration: 20,
     thrifty: 6,

@@ -1,6 +1,6 @@
 import ../model/autumns { Autumn, autumns }
 import ../model/notation
-import ../model/patterns { first_rules }
+import ../model/patterns { answers, first_rules }
 import ../model/plain_growth { lively_rules }
 import ../model/stars { Star, star_at }
 import ../model/trial { eight_cracks, forked_trial, spikes, tried }
@@ -110,6 +110,25 @@ test "the ending names the stars that no tip reached, as well as the crack that 
 test "the Geese and the Scales are plural" {
   expect [1, 4, 0].map(year => first_ending(year).title)
     == ["The Geese have fallen", "The Scales are broken", "The Crown has fallen"]
+}
+
+test "each of the three verdicts agrees with each constellation's name" {
+  year = each(0..autumns.size)
+  autumn = autumns[year]
+  with_one_too_high = Autumn { ..autumn, stars: autumn.stars + [star_at(0, 9000)] }
+  trials = [
+    Trial(autumn, answers[year]),
+    Trial(with_one_too_high, answers[year]),
+    Trial(autumn, []),
+  ]
+  fates = if autumn.constellation is "The Geese" | "The Scales" {
+    ["are held", "are broken", "have fallen"]
+  } else {
+    ["is held", "is broken", "has fallen"]
+  }
+
+  expect trials.map(trial => caption(trial, :ending).title)
+    == fates.map(fate => "{autumn.constellation} {fate}")
 }
 
 // This measures the antlers as they grew, and doesn't look at the collapse.
