@@ -78,12 +78,13 @@ fn tell_fall(trial: Trial, stage: Int) -> Text {
 }
 
 fn verdict(trial: Trial) -> Text {
+  (be, have) = if trial.autumn.is_plural { ("are", "have") } else { ("is", "has") }
   fate = if trial.is_held() {
-    "is held"
+    "{be} held"
   } else if trial.last_stage().held_count() == 0 {
-    "has fallen"
+    "{have} fallen"
   } else {
-    "is broken"
+    "{be} broken"
   }
 
   "{trial.autumn.constellation} {fate}"
