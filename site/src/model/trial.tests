@@ -54,6 +54,10 @@ pub const eight_cracks =
   "if perch then rest, if beam and thinner 3 then thicken, if longer 2 and fewer 2 then fork 30, "
     + "seek 45"
 
+// Under the Anvil, the first crack's star is saved, and the right beam then breaks at the skull.
+pub const harmless_first_crack = "if perch then rest, if beam and thinner 4 then thicken, "
+  + "if beam and longer 2 then tine_in 42, if beam then bend_in 5, seek 13"
+
 test "in a long collapse, each crack takes its own limb and no other's" {
   trial = tried(5, eight_cracks)
   expect trial.crack_count() == 8

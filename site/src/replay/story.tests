@@ -3,10 +3,7 @@ import ../model/notation
 import ../model/patterns { answers, first_rules }
 import ../model/plain_growth { lively_rules }
 import ../model/stars { Star, star_at }
-import ../model/trial { eight_cracks, forked_trial, spikes, tried }
-
-const harmless_first_crack = "if perch then rest, if beam and thinner 4 then thicken, "
-  + "if beam and longer 2 then tine_in 42, if beam then bend_in 5, seek 13"
+import ../model/trial { eight_cracks, forked_trial, harmless_first_crack, spikes, tried }
 
 fn told(trial: Trial, event: Event) -> Text {
   words = caption(trial, event)

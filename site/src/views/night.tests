@@ -1,7 +1,9 @@
 import test_tabs { BrowserTab, TestColor, css, open_blank_tab, open_tab }
 import ../helpers { color_at, pixel, settle }
+import ../model/autumns { autumns }
 import ../model/notation
-import ../model/trial { tried }
+import ../model/patterns { first_rules }
+import ../model/trial { Trial, harmless_first_crack, tried }
 import ../replay/timeline { Event }
 
 with test_tabs
@@ -109,6 +111,36 @@ test "the first crack has a white label with dark writing above it" {
   (x, y) = pixel(tab, -0.4, 0.0)
   row = List.filled_by(30, step => tab.color_at(css("canvas"), x - 30.0 + F64(step), y - 42.0))
   expect row.any(it => it.g > 240) and row.any(it => it.r < 70)
+}
+
+// Whether a white ring, 15 pixels in radius, goes round this place.
+fn is_ringed(tab: BrowserTab, across: F64, up: F64) -> Bool {
+  (x, y) = pixel(tab, across, up)
+  [-15.0, 15.0].all(
+    side => [-1.0, 0.0, 1.0].any(near => tab.color_at(css("canvas"), x + side + near, y).b > 220)
+  )
+}
+
+test "at the ending, both broken antlers show faintly where they grew, with the ring on its tine" {
+  set_time_limit(2m)
+  trial = Trial(autumns[1], first_rules)
+  tine = trial.branches()[trial.crack(0)]
+  tab = open_tab("/")
+  tab.click("Geese")
+  settle(tab)
+  expect is_ringed(tab, F64(tine.foot.x) / 100.0, F64(tine.foot.y) / 100.0)
+  places = [(-1.5, 1.0), (1.5, 1.0), (F64(tine.end.x) / 100.0, F64(tine.end.y) / 100.0)]
+  shown = places.map(((across, up)) => color_at(tab, across, up))
+  tab.click("Step back")
+  for index, (across, up) in places {
+    expect shown[index].b > color_at(tab, across, up).b + 20 and not is_ivory(shown[index])
+  }
+}
+
+test "a later crack that the advice blames is ringed too" {
+  tab = open_tab("/?autumn=4&rules={harmless_first_crack}")
+  settle(tab)
+  expect is_ringed(tab, 0.4, 0.0)
 }
 
 test "the key to the colors comes with the weight" {
