@@ -29,7 +29,7 @@ pub fn paint(pen: Pen, scene: Scene, size: Vector, density: F64) {
   pen.set_transform(density, 0, 0, density, 0, 0)
   paint_weights(pen, scene, size)
   if scene.has_ruler { paint_ruler(pen, scene.camera, size) }
-  if scene.callout is some(callout) {
+  for callout in scene.callouts {
     effects.paint_callout(pen, callout.text, scene.camera.to_canvas(callout.place, size))
   }
 }

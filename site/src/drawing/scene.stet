@@ -27,8 +27,8 @@ pub fn star_radius(weight: Int) -> F64 { 0.25 + 0.085 * F64(weight).sqrt() }
 // The splinters of a crack, which fly out as `age` runs from 0 to 1.
 pub data Burst { place: Vector, age: F64 }
 
-// A few words that point at something.
-pub data Callout { place: Vector, text: Text }
+// A few words that point at something, from above it or from below.
+pub data Callout { place: Vector, text: Text, is_below: Bool = false }
 
 pub data Scene {
   bones: List<Bone>,
@@ -36,10 +36,12 @@ pub data Scene {
   figure: List<List<Int>>,
   // What has broken off, and is falling or lies in the grass.
   debris: List<Bone> = [],
+  // The same branches, where they grew. They're shown faintly at the ending.
+  ghosts: List<Bone> = [],
   // Whether heights are marked, as they are while the rules are being written.
   has_ruler: Bool = false,
   burst: Burst? = none,
-  callout: Callout? = none,
+  callouts: List<Callout> = [],
   camera: Camera = Camera {},
   // How far the far stars have come down, in hands.
   sunk: F64 = 0.0,

@@ -101,7 +101,7 @@ fn cracking(trial: Trial, stage: Int, progress: F64) -> Scene {
   place = bones[broken].foot
   Scene {
     ..settled(trial, stage, bones),
-    callout: Callout { place, text: "{trial.strain(stage, broken)}%" },
+    callouts: [Callout { place, text: "{trial.strain(stage, broken)}%" }],
     camera: watching(stage, place, smooth(during(progress, 0.0, 0.55))),
   }
 }
@@ -142,10 +142,10 @@ fn ending(trial: Trial, progress: F64) -> Scene {
   bones = pose.loaded(trial, none, last, 1.0)
   Scene {
     ..settled(trial, last, bones),
-    callout: if last > 0 {
-      Callout { place: bones[trial.crack(0)].foot, text: "First crack" }
+    callouts: if last > 0 {
+      [Callout { place: bones[trial.crack(0)].foot, text: "First crack" }]
     } else {
-      none
+      []
     },
     aurora: if trial.is_held() { smooth(progress) } else { 0.0 },
   }

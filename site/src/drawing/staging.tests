@@ -1,7 +1,7 @@
 import ../model/autumns { autumns }
 import ../model/notation { RuleSketch, rules_from }
 import ../model/plain_growth { lively_rules }
-import ../model/trial { eight_cracks, forked_trial, spikes, tried }
+import ../model/trial { eight_cracks, forked_trial, harmless_first_crack, spikes, tried }
 import ../replay/timeline { Timeline }
 import ./heat
 
@@ -17,7 +17,7 @@ fn branches_of(bones: [Bone]) -> List<Int> { bones.map(bone => bone.branch) }
 
 test "the camera closes in on the first crack, which is labeled with its strain" {
   scene = replaying(spikes(5, 6), Cue { event: :cracking(0), progress: 0.9 })
-  expect scene.callout == Callout { place: Vector { x: 0.4 }, text: "116%" }
+  expect scene.callouts == [Callout { place: Vector { x: 0.4 }, text: "116%" }]
   expect scene.camera == Camera { center: Vector { x: 0.4 }, zoom: 2.6 }
 }
 
@@ -87,14 +87,49 @@ fn expect_every_stage(trial: Trial) {
     scene = replaying(trial, Cue { event: :cracking(stage), progress: 0.5 })
     expect_stage(scene, trial, stage)
     broken = scene.bones.first_where(bone => bone.branch == trial.crack(stage))
-    expect scene.callout?.place == broken?.foot
-    expect scene.callout?.text == "{trial.strain(stage, trial.crack(stage))}%"
+    expect scene.callouts.size == 1 and scene.callouts[0].place == broken?.foot
+    expect scene.callouts[0].text == "{trial.strain(stage, trial.crack(stage))}%"
+    expect scene.ghosts.is_empty()
     expect_stage(replaying(trial, Cue { event: :falling(stage), progress: 1.0 }), trial, stage + 1)
   }
 
   last = replaying(trial, Cue { event: :ending, progress: 1.0 })
   expect_stage(last, trial, trial.crack_count())
   expect (last.aurora > 0.0) == trial.is_held()
+  expect_cracks_shown(last, trial)
+}
+
+// Each broken branch is a ghost that starts where its parent ends. The first crack is ringed at its
+// ghost's foot, and so is the one that the advice blames, with their labels facing apart.
+fn expect_cracks_shown(scene: Scene, trial: Trial) {
+  expect branches_of(scene.ghosts) == branches_of(scene.debris).sorted()
+  whole = (scene.bones + scene.ghosts).sorted_by(bone => bone.branch)
+  for ghost in scene.ghosts {
+    branch = trial.branches()[ghost.branch]
+    expect ghost.foot
+      == (branch.parent.map(parent => whole[parent].end) else Vector.of(branch.foot))
+  }
+
+  var marks = List<(Text, Vector)>()
+  for stage in 0..trial.crack_count() {
+    place = whole[trial.crack(stage)].foot
+    if stage == 0 {
+      marks.push(("First crack", place))
+    } else if stage == trial.costly_crack() {
+      marks.push(("Crack {stage + 1}", place))
+    }
+  }
+
+  expect scene.callouts.map(callout => (callout.text, callout.place)) == marks
+  if scene.callouts.sorted_by(callout => callout.is_below) is [above, below] {
+    expect not above.is_below and below.is_below and above.place.y <= below.place.y
+  }
+}
+
+test "a harmless first crack and the costly one after it are both marked" {
+  trial = tried(3, harmless_first_crack)
+  expect replaying(trial, Cue { event: :ending, progress: 1.0 }).callouts.size == 2
+  expect_every_stage(trial)
 }
 
 test "each of eight cracks is shown with its own limb, colors and stars" {
