@@ -2,7 +2,7 @@
 import browser
 import math { tau }
 import ./brush { Pen, glow, rgb, wash }
-import ./scene { Burst }
+import ./scene { Burst, Callout }
 import ./vector { Vector }
 
 const splinter_count = 14
@@ -41,20 +41,23 @@ pub fn paint_burst(pen: Pen, burst: Burst) {
   pen.stroke()
 }
 
-// Rings a place, and puts a label above it. This works in pixels.
-pub fn paint_callout(pen: Pen, text: Str, place: Vector) {
+// Rings a callout's place, and puts its label above or below. Here `place` is in pixels.
+pub fn paint_callout(pen: Pen, callout: Callout, place: Vector) {
+  way = if callout.is_below { 1.0 } else { -1.0 }
+  middle = place.y + 42.0 * way
   pen.font = "600 14px system-ui, sans-serif"
-  width = pen.measure_text(text).width + 18.0
+  width = pen.measure_text(callout.text).width + 18.0
   pen.stroke_style = "#ffffff"
   pen.line_width = 1.5
   pen.begin_path()
-  pen.arc(place.x, place.y, 15, -tau / 4.0, tau * 0.75)
-  pen.line_to(place.x, place.y - 30.0)
+  pen.arc(place.x, place.y, 15, 0, tau)
+  pen.move_to(place.x, place.y + 15.0 * way)
+  pen.line_to(place.x, middle)
   pen.stroke()
   pen.fill_style = "#ffffff"
   pen.begin_path()
-  pen.round_rect(place.x - width / 2.0, place.y - 54.0, width, 24, 12)
+  pen.round_rect(place.x - width / 2.0, middle - 12.0, width, 24, 12)
   pen.fill()
   pen.fill_style = "#2a1c3c"
-  pen.fill_text(text, place.x, place.y - 41.5)
+  pen.fill_text(callout.text, place.x, middle + 0.5)
 }

@@ -20,6 +20,7 @@ pub fn paint(pen: Pen, scene: Scene, size: Vector, density: F64) {
   stag.paint(pen)
   bones.paint(pen, scene.debris)
   scenery.paint_grass(pen)
+  bones.paint_ghosts(pen, scene.ghosts)
   lights.paint_guides(pen, scene)
   bones.paint(pen, scene.bones)
   for light in scene.lights { lights.paint(pen, light) }
@@ -30,7 +31,7 @@ pub fn paint(pen: Pen, scene: Scene, size: Vector, density: F64) {
   paint_weights(pen, scene, size)
   if scene.has_ruler { paint_ruler(pen, scene.camera, size) }
   for callout in scene.callouts {
-    effects.paint_callout(pen, callout.text, scene.camera.to_canvas(callout.place, size))
+    effects.paint_callout(pen, callout, scene.camera.to_canvas(callout.place, size))
   }
 }
 

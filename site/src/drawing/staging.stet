@@ -142,11 +142,23 @@ fn ending(trial: Trial, progress: F64) -> Scene {
   bones = pose.loaded(trial, none, last, 1.0)
   Scene {
     ..settled(trial, last, bones),
-    callouts: if last > 0 {
-      [Callout { place: bones[trial.crack(0)].foot, text: "First crack" }]
-    } else {
-      []
-    },
+    ghosts: bones.filter(bone => not trial.last_stage().standing[bone.branch]),
+    callouts: crack_marks(trial, bones),
     aurora: if trial.is_held() { smooth(progress) } else { 0.0 },
   }
+}
+
+// The first crack is marked, and so is a later one that the advice blames. The lower of the two has
+// its label below it, so that neither label covers the other. `bones` has every branch.
+fn crack_marks(trial: Trial, bones: [Bone]) -> List<Callout> {
+  if trial.crack_count() == 0 { return [] }
+  first = Callout { place: bones[trial.crack(0)].foot, text: "First crack" }
+  blamed = trial.costly_crack() else 0
+  if blamed == 0 { return [first] }
+  place = bones[trial.crack(blamed)].foot
+  is_below = place.y >= first.place.y
+  [
+    Callout { ..first, is_below: not is_below },
+    Callout { place, text: "Crack {blamed + 1}", is_below },
+  ]
 }
