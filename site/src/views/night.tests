@@ -70,6 +70,22 @@ test "after a collapse the antlers are gone, and the stars lie in the grass" {
   expect is_frosty(color_at(tab, 8.26, -9.53))
 }
 
+test "all of Leader lies in the picture, on a desk and on a phone" {
+  set_time_limit(2m)
+  tab = open_tab("/")
+  tab.resize(each(1280, 390), 800)
+  tab.click("Geese")
+  settle(tab)
+
+  // Going down the middle of the picture, its lower point ends before the last rows.
+  box = tab.bounding_box(css("canvas"))
+  column = List.filled_by(
+    30,
+    up => tab.color_at(css("canvas"), box.width / 2.0, box.height - 1.0 - F64(up)),
+  )
+  expect column.any(is_frosty) and column[..3].all(it => it.b < 90)
+}
+
 test "a star's reach is shaded out to two hands" {
   tab = open_tab("/")
   expect color_at(tab, 9.55, 9.0).r >= color_at(tab, 9.95, 9.0).r + 10
