@@ -4,7 +4,7 @@ import math { pi }
 import ../model/geometry { hand }
 import ../model/stars
 import ./brush { Color, Pen, disc, glow, rgb }
-import ./scene { Light, Scene, star_radius }
+import ./scene { Light, Scene, point_radius, star_radius }
 import ./vector { Vector }
 
 const starlight = rgb(255, 220, 140)
@@ -54,7 +54,7 @@ pub fn paint(pen: Pen, light: Light) {
   radius = star_radius(light.weight)
   glow(pen, light.place, radius * 4.5, color_of(light), 0.6)
   pen.fill_style = color_of(light).toward(rgb(255, 255, 255), 0.55).css()
-  sparkle(pen, light.place, radius * 2.5)
+  sparkle(pen, light.place, point_radius(light.weight))
   disc(pen, light.place, radius)
 }
 

@@ -24,6 +24,9 @@ pub data Light { place: Vector, weight: Int, reach: Reach? = none, fallen: F64 =
 
 pub fn star_radius(weight: Int) -> F64 { 0.25 + 0.085 * F64(weight).sqrt() }
 
+// How far a star's four points stick out from its middle.
+pub fn point_radius(weight: Int) -> F64 { 2.5 * star_radius(weight) }
+
 // The splinters of a crack, which fly out as `age` runs from 0 to 1.
 pub data Burst { place: Vector, age: F64 }
 
