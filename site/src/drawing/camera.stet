@@ -10,6 +10,9 @@ pub const ground = 8.1
 
 pub data Camera { center: Vector = Vector { y: -2.0 }, zoom: F64 = 1.0 }
 
+// The camera at rest shows at least this far down.
+pub const lowest_in_view = Camera {}.center.y + view_height / 2.0
+
 // `size` is the canvas's, in pixels. This is how many of them make a hand.
 pub fn Camera.scale(self, size: Vector) -> F64 {
   @zoom * min(size.x / view_width, size.y / view_height)

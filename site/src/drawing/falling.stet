@@ -1,14 +1,17 @@
 // Where stars and broken limbs are, from the sky down to the grass.
 import math { pi }
 import ../model/trial { Trial }
-import ./camera { ground }
+import ./camera { ground, lowest_in_view }
 import ./easing { drop, during, mix, smooth }
 import ./pose
-import ./scene { Bone, Light, star_radius }
+import ./scene { Bone, Light, point_radius, star_radius }
 import ./vector { Vector }
 
 // What lies on the ground is seen at a slant, so it looks this much shorter from back to front.
 const foreshortening = 0.36
+
+// A fallen star stays this many hands clear of the picture's edge.
+const edge_gap = 0.2
 
 // Each star, on its tip or on the ground. `bones` has every branch.
 pub fn seated(trial: Trial, stage: Int, bones: [Bone]) -> List<Light> {
@@ -32,10 +35,19 @@ pub fn seated(trial: Trial, stage: Int, bones: [Bone]) -> List<Light> {
   lights
 }
 
-// Fallen stars keep the shape of their constellation.
+// Fallen stars keep the shape of their constellation. A deep one is flattened further, so that its
+// nearest star's points stay in the picture.
 fn landing(trial: Trial, place: Vector) -> Vector {
   highest = trial.autumn.stars.map(star => Vector.of(star.place).y).min() else place.y
-  Vector { x: place.x, y: ground + 0.35 + (place.y - highest) * foreshortening }
+  back = ground + 0.35
+  var squash = foreshortening
+  for star in trial.autumn.stars {
+    depth = Vector.of(star.place).y - highest
+    room = lowest_in_view - edge_gap - point_radius(star.weight) - back
+    if depth * squash > room { squash = room / depth }
+  }
+
+  Vector { x: place.x, y: back + (place.y - highest) * squash }
 }
 
 // The stars on their way from one set of places to another. They glide to a tip, but they drop to
