@@ -29,7 +29,7 @@ pub live is_borrowed = saved.is_borrowed(@rules)
 task open_link {
   if links.from_address() is some(shared) {
     @year = shared.year
-    if saved.draft_rules() != shared.rules { saved.borrow(shared.rules) }
+    saved.borrow(shared.rules)
     swap_in(shared.rules)
   } else if links.is_in_address() {
     toasts.show("That link is damaged, so here are your own rules.", kind: :warning)

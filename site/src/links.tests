@@ -100,4 +100,9 @@ test "rules that are borrowed in one tab can be my own in another" {
   mine.type("Rule 3, move, amount", "31")
   settle(mine)
   expect awards(mine) == ["held thriftily on 120"]
+
+  // They're my saved rules now, so the link is my own if I open it again.
+  watching.visit(link_to(1, friends_rules))
+  settle(watching)
+  expect caption(watching).ends_with("earns a gold star.")
 }

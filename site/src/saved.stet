@@ -38,7 +38,11 @@ pub fn keep_draft(year: Int, from: [Rule], to: [Rule], is_swap: Bool) -> Bool {
 
 pub fn remove_entry(text: Text) { @draft.change(it => it.remove_entry(text)) }
 
-pub fn borrow(rules: [Rule]) { @loan.set(notation.write(rules)) }
+// Each link that a tab opens decides afresh what's borrowed there.
+pub fn borrow(link_rules: [Rule]) {
+  @loan.set(if draft_rules() == link_rules { none } else { notation.write(link_rules) })
+}
+
 pub fn is_borrowed(rules: [Rule]) -> Bool { @loan.value == notation.write(rules) }
 
 pub fn best(year: Int) -> Earned? { @bests[year] }
