@@ -69,9 +69,10 @@ pub fn Trial.strain(self, stage: Int, branch: Int) -> Int {
 pub fn Trial.unreached_stars(self) -> List<Star> {
   spec antlers = @growth.antlers
   claim every star: Star {
-    result.has(star) == (@autumn.stars.has(star) and every tip, branch in antlers.branches {
-      not (is_tip(antlers, tip) and is_within_reach(star, branch.end))
-    })
+    result.has(star)
+      == (@autumn.stars.has(star) and every tip, branch in antlers.branches {
+        not (is_tip(antlers, tip) and is_within_reach(star, branch.end))
+      })
   }
 
   @stages[0].seats.filter(seat => seat.tip is none).map(seat => seat.star)
