@@ -1,0 +1,58 @@
+import ./autumns { autumns }
+
+pub fn hung(name: Str, across: Int, up: Int, weight: Int = 1) -> Hung {
+  Hung { name, across, up, weight }
+}
+
+pub fn crown() -> Sky { copy_of(autumns[0]) }
+
+const castor = Hung { name: "Castor", across: 4, up: 5, weight: 4 }
+
+pub fn twins(pollux_weight: Int = 2) -> Sky {
+  Sky("Twins", 60, [castor, hung("Pollux", 6, 5, weight: pollux_weight)]) catch _ {
+    panic("the twins keep the limits")
+  }
+}
+
+test "each autumn can be copied, with its stars in order" {
+  expect autumns.map(autumn => copy_of(autumn).ration) == [200, 220, 200, 170, 170, 230, 300]
+  expect crown().name == "My sky" and crown().stars.size == 6
+  expect crown().stars[..2] == [hung("Ember", -8, 10, weight: 2), hung("Rowan", -5, 13)]
+}
+
+test "a star may go to each limit, and no further" {
+  (star, refusal) = each<(Hung, Refusal?)>(
+    (hung("A", -11, 3), none),
+    (hung("A", 11, 13, weight: 9), none),
+    (hung("castor", 4, 7), none),
+    (hung("A", -12, 3), :bad_place),
+    (hung("A", 12, 3), :bad_place),
+    (hung("A", 0, 2), :bad_place),
+    (hung("A", 0, 14), :bad_place),
+    (hung("A", Int.max_value(), 5), :bad_place),
+    (hung("A", 0, 3, weight: 0), :bad_weight),
+    (hung("A", 0, 3, weight: 10), :bad_weight),
+    (hung("A", 5, 6), :too_close("Castor", "A")),
+    (hung("Castor", 0, 3), :name_taken("Castor")),
+    (hung("", 0, 3), :bad_name),
+  )
+  _ = Sky("Two", 20, [castor, star]) catch found {
+    expect found == refusal
+    return
+  }
+
+  expect refusal is none
+}
+
+test "a name has up to 24 characters, however many bytes they take" {
+  character = each("a", "e\u{301}", "星", "🦌", "🇳🇴", "👩‍👩‍👧")
+  expect Sky(character.repeat(24), 60, twins().stars) succeeds
+  expect Sky(character.repeat(25), 60, twins().stars) fails Refusal.bad_name
+}
+
+test "a saved sky reads back, unless it has been made to break a limit" {
+  saved = json.encode(twins())
+  expect json.try_decode<Sky>(saved) == twins()
+  (from, to) = each((":60", ":401"), (`"across":6`, `"across":5`), ("Pollux", "Castor"))
+  expect json.try_decode<Sky>(saved.replace(from, to)) is none
+}
