@@ -6,20 +6,23 @@ pub data Autumn {
   constellation: Text,
   // Whether its name takes "are" and "have".
   is_plural: Bool,
+  // Whether the player hung this sky, and so could have given it any name.
+  is_mine: Bool = false,
   tale: Text,
   ration: Size,
-  // To hold the sky on this much bone, or less, is thrifty.
-  thrifty: Size,
+  // To hold the sky on this much bone, or less, is thrifty. For a sky of the player's that's its
+  // mark, if it has one.
+  thrifty: Int?,
   stars: List<Star>,
   // The constellation's lines. Each runs through the stars at these positions in `stars`.
   figure: List<List<Int>>,
 }
 
 // Whether holding the sky on this much bone earns a gold star.
-pub fn Autumn.is_thrifty(self, bone: Int) -> Bool { bone <= @thrifty }
+pub fn Autumn.is_thrifty(self, bone: Int) -> Bool { @thrifty is some(most) and bone <= most }
 
 // `across` and `up` are in hands.
-fn star(name: Str, across: Int, up: Int, weight: u8) -> Star {
+pub fn star(name: Str, across: Int, up: Int, weight: u8) -> Star {
   Star { name, place: Point { x: across * hand, y: up * hand }, weight }
 }
 

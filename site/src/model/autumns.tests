@@ -16,7 +16,7 @@ test "every autumn can be held thriftily" {
   year = each(0..autumns.size)
   rules = notation.read("if perch then rest, if beam and thinner {thrifty_answers[year]}") else []
   trial = Trial(autumns[year], rules)
-  expect trial.is_held() and trial.bone_used() <= autumns[year].thrifty
+  expect trial.is_held() and autumns[year].is_thrifty(trial.bone_used())
 }
 
 test "the sky is a hand lower every autumn" {

@@ -5,7 +5,7 @@ test "each autumn's answer holds it without a crack, and leaves thrift to the pl
   year = each(0..autumns.size)
   trial = Trial(autumns[year], answers[year])
   expect trial.is_held() and trial.crack_count() == 0
-  expect trial.bone_used() > autumns[year].thrifty
+  expect autumns[year].thrifty is some(thrifty) and trial.bone_used() > thrifty
 }
 
 test "no pattern holds every sky" {

@@ -121,3 +121,38 @@ pub fn copy_of(autumn: Autumn) -> Sky {
 
   Sky("My sky", autumn.ration, stars) catch _ { panic("every sky that's played keeps the limits") }
 }
+
+// The sky as it's played. `mark` is the bone that a challenge has set the player to match.
+pub fn Sky.autumn(self, mark: Int? = none) -> Autumn {
+  claim result.ration == @ration and result.stars.size == @stars.size
+  claim every index, star in result.stars {
+    hung = @stars[index]
+    star.name == hung.name
+      and star.weight == hung.weight
+      and star.place.x == 100 * hung.across
+      and star.place.y == 100 * hung.up
+  }
+
+  // There's gold at the mark or below it, and none without a mark.
+  claim every bone: Int {
+    result.is_thrifty(bone) == (mark is some(most) and bone <= most)
+  }
+
+  tale = match mark {
+    some(bone) =>
+      "The mark to match is {bone}. Hold this sky on that much bone, or less, for a gold star."
+    none =>
+      "Drag the stars to hang them where you like. Hold the sky, and you can challenge a friend."
+  }
+
+  Autumn {
+    constellation: @name,
+    is_plural: false,
+    is_mine: true,
+    tale,
+    ration: @ration,
+    thrifty: mark,
+    stars: @stars.map(it => autumns.star(it.name, it.across, it.up, u8(it.weight))),
+    figure: [List.filled_by(@stars.size, index => index)],
+  }
+}

@@ -1,4 +1,6 @@
 import ./autumns { autumns }
+import ./notation
+import ./rules { Rule }
 
 pub fn hung(name: Str, across: Int, up: Int, weight: Int = 1) -> Hung {
   Hung { name, across, up, weight }
@@ -13,6 +15,10 @@ pub fn twins(pollux_weight: Int = 2) -> Sky {
     panic("the twins keep the limits")
   }
 }
+
+// These hold the twins on 36, with both on one tip.
+pub const twin_rules: List<Rule> =
+  notation.read("if above 4 then rest, if thinner 3 then thicken, bend_up 3") else []
 
 test "each autumn can be copied, with its stars in order" {
   expect autumns.map(autumn => copy_of(autumn).ration) == [200, 220, 200, 170, 170, 230, 300]
@@ -55,4 +61,11 @@ test "a saved sky reads back, unless it has been made to break a limit" {
   expect json.try_decode<Sky>(saved) == twins()
   (from, to) = each((":60", ":401"), (`"across":6`, `"across":5`), ("Pollux", "Castor"))
   expect json.try_decode<Sky>(saved.replace(from, to)) is none
+}
+
+test "a copy is played with its autumn's stars, joined in order" {
+  autumn = autumns[each(0..autumns.size)]
+  played = copy_of(autumn).autumn()
+  expect played.stars == autumn.stars and played.ration == autumn.ration
+  expect played.figure == [[0, 1, 2, 3, 4, 5, 6, 7, 8][..autumn.stars.size].list()]
 }

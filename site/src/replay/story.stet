@@ -79,15 +79,16 @@ fn tell_fall(trial: Trial, stage: Int) -> Text {
 
 fn verdict(trial: Trial) -> Text {
   (be, have) = if trial.autumn.is_plural { ("are", "have") } else { ("is", "has") }
-  fate = if trial.is_held() {
-    "{be} held"
+  (label, fate) = if trial.is_held() {
+    ("Held", "{be} held")
   } else if trial.last_stage().held_count() == 0 {
-    "{have} fallen"
+    ("Fallen", "{have} fallen")
   } else {
-    "{be} broken"
+    ("Broken", "{be} broken")
   }
 
-  "{trial.autumn.constellation} {fate}"
+  name = trial.autumn.constellation
+  if trial.autumn.is_mine { "{label}: {name}" } else { "{name} {fate}" }
 }
 
 fn tell_ending(trial: Trial, is_borrowed: Bool) -> Text {
@@ -115,8 +116,13 @@ fn tell_ending(trial: Trial, is_borrowed: Bool) -> Text {
 }
 
 fn praise(trial: Trial) -> Text {
-  if trial.autumn.is_thrifty(trial.bone_used()) { return "That’s thrifty, and earns a gold star." }
-  "A thrifty stag could do it with {trial.autumn.thrifty}."
+  thrifty = trial.autumn.thrifty else return "Share it, and challenge a friend to match you."
+  match (trial.autumn.is_mine, trial.autumn.is_thrifty(trial.bone_used())) {
+    (false, true) => "That’s thrifty, and earns a gold star."
+    (false, false) => "A thrifty stag could do it with {thrifty}."
+    (true, true) => "That meets the mark of {thrifty}, and earns a gold star."
+    (true, false) => "The mark to match is {thrifty}."
+  }
 }
 
 fn advice(trial: Trial) -> Text {

@@ -2,6 +2,7 @@ import ../model/autumns { Autumn, autumns }
 import ../model/notation
 import ../model/patterns { answers, first_rules }
 import ../model/plain_growth { lively_rules }
+import ../model/skies { twin_rules, twins }
 import ../model/stars { Star, star_at }
 import ../model/trial { eight_cracks, forked_trial, harmless_first_crack, spikes, tried }
 
@@ -126,6 +127,28 @@ test "each of the three verdicts agrees with each constellation's name" {
 
   expect trials.map(trial => caption(trial, :ending).title)
     == fates.map(fate => "{autumn.constellation} {fate}")
+}
+
+test "a sky of the player's has its verdict before its name" {
+  autumn = twins().autumn()
+  trials = [
+    Trial(autumn, twin_rules),
+    Trial(Autumn { ..autumn, stars: autumn.stars + [star_at(0, 1300)] }, twin_rules),
+    Trial(twins(pollux_weight: 3).autumn(), twin_rules),
+  ]
+  expect trials.map(trial => caption(trial, :ending).title)
+    == ["Held: Twins", "Broken: Twins", "Fallen: Twins"]
+}
+
+test "a sky of the player's earns gold at its mark or below, and never without one" {
+  (mark, praise) = each<(Int?, Text)>(
+    (none, "Share it, and challenge a friend to match you."),
+    (35, "The mark to match is 35."),
+    (36, "That meets the mark of 36, and earns a gold star."),
+    (37, "That meets the mark of 37, and earns a gold star."),
+  )
+  expect caption(Trial(twins().autumn(mark: mark), twin_rules), :ending).text
+    == "All 2 stars rest on 36 units of bone. {praise}"
 }
 
 // This measures the antlers as they grew, and doesn't look at the collapse.
