@@ -40,6 +40,11 @@
   border-bottom: 1px solid var(--line);
 }
 
+nav { flex: 1; display: flex; flex-wrap: wrap; justify-content: center; align-items: center; gap: 0.25rem 0.75rem; min-width: 0 }
+
+/* An autumn isn't flashed up while the player's own sky is being read. */
+.loading > :is(.stage, aside) { visibility: hidden }
+
 h1 { margin: 0; color: var(--gold); font-size: 1.45rem; font-weight: 400; letter-spacing: 0.01em }
 
 .stage { grid-area: stage }
@@ -54,6 +59,7 @@ h1 { margin: 0; color: var(--gold); font-size: 1.45rem; font-weight: 400; letter
   :root { --picture-height: min(100vw, 44svh); scroll-padding-top: var(--picture-height) }
   .page { display: block; height: auto; min-height: 100dvh }
   .page > header { gap: 0; padding-block: 0.4rem 0 }
+  nav { order: 1; flex-basis: 100%; padding-bottom: 0.25rem }
   h1 { flex: 1; font-size: 1.25rem }
   .stage, .stage > [role=tabpanel] { display: contents }
 }

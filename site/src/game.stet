@@ -1,4 +1,4 @@
-// The autumn that's being played, the player's rules, and the trial that follows from them.
+// The sky that's being played, the player's rules, and the trial that follows from them.
 import extra/sortable
 import extra/undo
 import widgets/toasts
@@ -7,7 +7,9 @@ import ./model/autumns { autumns }
 import ./model/patterns
 import ./model/revising { Revision }
 import ./model/rules { Rule }
+import ./model/skies { Sky }
 import ./model/trial { Trial }
+import ./my_skies
 import ./playback
 import ./saved
 
@@ -17,18 +19,25 @@ pub data Version { rules: List<Rule>, swaps: Int = 0 }
 
 // A position in `autumns`.
 pub var year = saved.draft_year() else 0
+
+// One of the player's skies, which is shown in place of the autumn for as long as it exists.
+pub var sky_id = my_skies.last_shown()
 var version = Version { rules: saved.draft_rules() else patterns.first_rules }
 pub var history = undo.History<Version>.new()
 var last_slider: Text? = none
 
 pub live rules = @version.rules
-pub live trial = Trial(autumns[@year], @rules)
+pub live sky: Sky? = if @sky_id is some(id) { my_skies.get(id) } else { none }
+pub live is_loading = @sky_id is not none and my_skies.is_loading
+live autumn = @sky?.autumn() else autumns[@year]
+pub live trial = Trial(@autumn, @rules)
 pub live is_borrowed = saved.is_borrowed(@rules)
 
 // A link's rules aren't saved until the player changes them, and Undo goes back to their own.
 task open_link {
   if links.from_address() is some(shared) {
     @year = shared.year
+    @sky_id = none
     saved.borrow(shared.rules)
     swap_in(shared.rules)
   } else if links.is_in_address() {
@@ -39,7 +48,27 @@ task open_link {
 // The rules carry over from one autumn to the next.
 pub fn go_to(chosen: Int) {
   @year = chosen
+  @sky_id = none
   after_change(@version)
+}
+
+pub fn show_sky(id: Text) {
+  @sky_id = id
+  after_change(@version)
+}
+
+pub fn start_sky() { show_sky(my_skies.add(skies.copy_of(@autumn))) }
+
+pub fn delete_sky(id: Text) {
+  my_skies.delete(id)
+  if @sky_id == id { go_to(@year) }
+}
+
+// Another tab may change or delete the sky on show.
+task close_stale_replay {
+  restart on @sky
+
+  playback.close()
 }
 
 pub fn revise(revision: Revision) { change(rules => revising.revise(edit rules, revision)) }
@@ -94,6 +123,7 @@ fn after_change(before: Version) {
   @last_slider = none
   playback.close()
   links.clear_address()
+  my_skies.keep_shown(@sky_id)
   if saved.keep_draft(@year, before.rules, @rules, before.swaps != @version.swaps) {
     toasts.show("Your other rules are now under Patterns.")
   }
@@ -101,5 +131,5 @@ fn after_change(before: Version) {
 
 // A sky only counts as held once the player has seen the replay's ending.
 pub fn note_outcome() {
-  if @trial.is_held() { saved.note_held(@year, @rules) }
+  if @trial.is_held() and @sky is none { saved.note_held(@year, @rules) }
 }

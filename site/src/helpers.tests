@@ -1,5 +1,5 @@
 // Ways to read the page back, which the page tests share.
-import test_tabs { BrowserTab, TestColor, css }
+import test_tabs { BrowserTab, TestColor, css, role }
 
 // The bone that's used and the stars within reach, as in ["12 of 200", "0 of 6"].
 pub fn tally(tab: BrowserTab) -> List<Text> { tab.texts(css(".tally dd:not(.gauge)")) }
@@ -45,4 +45,16 @@ pub fn pixel(tab: BrowserTab, across: F64, up: F64) -> (F64, F64) {
 pub fn color_at(tab: BrowserTab, across: F64, up: F64) -> TestColor {
   (x, y) = pixel(tab, across, up)
   tab.color_at(css("canvas"), x, y)
+}
+
+pub fn new_sky(tab: BrowserTab) {
+  for target in ["My skies", "New sky"] { tab.click(target) }
+}
+
+// What My skies lists, from the top.
+pub fn listed_skies(tab: BrowserTab) -> List<Text> {
+  tab.click("My skies")
+  listed = tab.texts(role(:menuitemradio))
+  tab.press("escape")
+  listed
 }

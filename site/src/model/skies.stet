@@ -30,6 +30,9 @@ pub type Sky { pub readonly name: Text, pub readonly ration: Int, pub readonly s
 
 pub Sky is Json
 
+// One of the player's skies. Its id stays with it as it's edited.
+pub data Kept { key id: Text, sky: Sky }
+
 // The limits as README.md gives them. This shares no number with the code that applies them.
 pub spec fn keeps_limits(name: Str, ration: Int, stars: [Hung]) -> Bool {
   is_name(name)

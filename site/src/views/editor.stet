@@ -77,10 +77,12 @@ view Patterns() {
       <menus.MenuItem on.click={game.adopt(pattern.rules)}>{pattern.name}</menus.MenuItem>
     }
     <hr/>
-    if saved.best(game.year) is some(best) {
-      <menus.MenuItem on.click={game.adopt(best.rules)}>"My best for this autumn"</menus.MenuItem>
+    if game.sky is none {
+      if saved.best(game.year) is some(best) {
+        <menus.MenuItem on.click={game.adopt(best.rules)}>"My best for this autumn"</menus.MenuItem>
+      }
+      <menus.MenuItem on.click={game.adopt(answers[game.year])}>"Show me an answer"</menus.MenuItem>
     }
-    <menus.MenuItem on.click={game.adopt(answers[game.year])}>"Show me an answer"</menus.MenuItem>
     for index, entry in saved.entries key index {
       <div class="entry" role="none">
         <menus.MenuItem on.click={game.adopt(entry.rules)}>

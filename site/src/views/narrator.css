@@ -13,7 +13,7 @@
 /* But a long ending takes the room that it needs, so that none of it is hidden. */
 .narrator.ending { height: auto; min-height: 7.75rem }
 
-.caption { max-height: 100%; overflow-y: auto; scrollbar-width: thin }
+.caption { max-height: 100%; overflow-y: auto; overflow-wrap: anywhere; scrollbar-width: thin }
 h2 { margin: 0; color: var(--gold); font: 1.4rem / 1.25 var(--font-heading) }
 p { margin: 0; max-width: 46rem; font-size: 0.92rem; line-height: 1.4 }
 

@@ -12,12 +12,13 @@ const scrubber_steps = 400
 live caption = match playback.cue {
   some(cue) => story.caption(game.trial, cue.event, is_borrowed: game.is_borrowed)
   none => Caption {
-    title: "Autumn {game.year + 1}: {game.trial.autumn.constellation}",
+    title: game.sky?.name else "Autumn {game.year + 1}: {game.trial.autumn.constellation}",
     text: game.trial.autumn.tale,
   }
 }
 
-live is_fable_over = game.trial.is_held() and not game.is_borrowed and saved.is_every_autumn_held
+live is_autumn_held = game.sky is none and game.trial.is_held()
+live is_fable_over = @is_autumn_held and not game.is_borrowed and saved.is_every_autumn_held
 
 pub view Narrator() {
   <section class="narrator" class.ending={playback.is_ending} aria-label="The story" tabindex="-1">
@@ -35,7 +36,7 @@ pub view Narrator() {
       <div class="onward">
         if playback.is_ending {
           <button on.click={close()}>"Lift the sky"</button>
-          if game.trial.is_held() and game.year + 1 < autumns.size {
+          if @is_autumn_held and game.year + 1 < autumns.size {
             <button class="primary" on.click={next_autumn()}>"Next autumn"</button>
           }
         } else {

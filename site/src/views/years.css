@@ -1,4 +1,4 @@
-.years { flex: 1; min-width: 0; margin: 0; border: 0; box-shadow: none; justify-content: safe center; overflow-x: auto; scrollbar-width: none }
+.years { min-width: 0; margin: 0; border: 0; box-shadow: none; justify-content: safe center; overflow-x: auto; scrollbar-width: none }
 .years :global([role=tab]) { gap: 0.35rem; font: 1.02rem var(--font-heading) }
 
 .award { display: inline-flex; align-items: center; gap: 0.15rem; color: var(--frost); font: 0.85rem var(--font-sans) }
@@ -13,6 +13,6 @@
 }
 
 @media (width < 60rem) {
-  .years { order: 1; flex-basis: 100%; gap: 0.7rem }
+  .years { gap: 0.7rem }
   .years :global([role=tab]) { font-size: 0.95rem }
 }

@@ -6,6 +6,7 @@ import ../model/autumns { autumns }
 import ../saved
 
 const years: List<Int> = List.filled_by(autumns.size, year => year)
+const no_year = -1
 
 pub view Years() {
   <tabs.Tabs
@@ -13,7 +14,7 @@ pub view Years() {
     class="years"
     aria-label="Autumns"
     items={years}
-    selected={game.year}
+    selected={if game.sky is none { game.year } else { no_year }}
     on.select={game.go_to(value)}
   >
     view label(year) {

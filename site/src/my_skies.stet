@@ -1,0 +1,30 @@
+// The player's own skies, as they're kept in the browser. Each is saved by itself, so that a tab
+// never writes over a sky that it hasn't changed.
+import storage
+import uuid
+import ./model/skies { Kept, Sky }
+
+// An id sorts after those of all older skies.
+live stored = storage.records<Sky>("antlers.skies")
+
+// The id of the sky that was last on show, or none if that was an autumn.
+live shown = storage.slot<Text?>("antlers.shown", none, shows_notice: false)
+
+pub live is_loading = @stored.is_loading
+pub live oldest_first = @stored.all.map((id, sky) => Kept { id, sky }).sorted_by(it => it.id[..])
+
+pub fn get(id: Text) -> Sky? { @stored.all.get(id) }
+
+// Returns the new sky's id.
+pub fn add(sky: Sky) -> Text {
+  newest = uuid.parse(@oldest_first.last()?.id else "")
+  id = "{uuid.v7_after(newest, Clock.now(), Random.bytes(16))}"
+  @stored.set(id, sky)
+  id
+}
+
+pub fn delete(id: Text) { @stored.remove(id) }
+
+pub fn last_shown() -> Text? { @shown.value }
+
+pub fn keep_shown(id: Text?) { @shown.set(id) }

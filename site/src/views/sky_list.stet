@@ -1,0 +1,42 @@
+// The menu of the player's own skies.
+import icons { Icon }
+import widgets/dialog
+import widgets/menus
+import ../game
+import ../model/skies { Kept }
+import ../my_skies
+
+action ask_to_delete(kept: Kept) {
+  skip if running
+
+  is_sure = await dialog.confirm(
+    "Delete “{kept.sky.name}”?",
+    detail: "This can’t be undone.",
+    accept: "Delete",
+    is_destructive: true,
+  )
+  if is_sure { game.delete_sky(kept.id) }
+}
+
+pub view SkyList() {
+  <menus.Menu class="ghost small skies" class.chosen={game.sky is not none} popup_class="sky-list">
+    view label() {
+      "My skies"
+      <Icon name={icons.chevron_down}/>
+    }
+    <menus.MenuItem on.click={game.start_sky()}><Icon name={icons.plus}/>"New sky"</menus.MenuItem>
+    if not my_skies.oldest_first.is_empty() { <hr/> }
+    for kept in my_skies.oldest_first { <Entry kept={kept}/> }
+  </menus.Menu>
+}
+
+view Entry(kept: Kept) {
+  <div class="entry" role="none">
+    <menus.RadioItem checked={game.sky_id == kept.id} on.click={game.show_sky(kept.id)}>
+      <span class="name">{kept.sky.name}</span>
+    </menus.RadioItem>
+    <menus.MenuItem aria-label="Delete {kept.sky.name}" on.click={ask_to_delete(kept)}>
+      <Icon name={icons.trash}/>
+    </menus.MenuItem>
+  </div>
+}
