@@ -60,6 +60,7 @@ h1 { margin: 0; color: var(--gold); font-size: 1.45rem; font-weight: 400; letter
   .page { display: block; height: auto; min-height: 100dvh }
   .page > header { gap: 0; padding-block: 0.4rem 0 }
   nav { order: 1; flex-basis: 100%; padding-bottom: 0.25rem }
+  .toasts { --toasts-inset: 6.75rem 1rem auto auto }
   h1 { flex: 1; font-size: 1.25rem }
   .stage, .stage > [role=tabpanel] { display: contents }
 }

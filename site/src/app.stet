@@ -50,7 +50,9 @@ view Page() {
     on.keydown={if @listener.press(event, commands) is some(id) { run(id) }}
   >
     <header><h1>"Antlers to Hold the Sky"</h1><nav><Years/><SkyList/></nav><Help/><Share/></header>
-    <main class="stage"><tabs.Panel id="years" aria-label={game.sky?.name}><Night/><Narrator/></tabs.Panel></main>
+    <main class="stage">
+      <tabs.Panel id="years" aria-label={game.sky?.name}><Night/><Narrator/></tabs.Panel>
+    </main>
     <Editor/>
     <dialog.ConfirmDialog/>
     <toasts.ToastList/>

@@ -4,6 +4,7 @@ import extra/undo
 import widgets/toasts
 import ./links
 import ./model/autumns { autumns }
+import ./model/hanging { Edit }
 import ./model/patterns
 import ./model/revising { Revision }
 import ./model/rules { Rule }
@@ -14,8 +15,10 @@ import ./playback
 import ./saved
 
 // The rules as Undo remembers them. `swaps` counts the times that they've been replaced whole, so a
-// step between two versions is an edit exactly if they agree on it.
-pub data Version { rules: List<Rule>, swaps: Int = 0 }
+// step between two versions is an edit exactly if they agree on it. If the step that led to this
+// version edited a sky instead, `sky_step` has it.
+pub data Version { rules: List<Rule>, swaps: Int = 0, sky_step: SkyStep? = none }
+pub data SkyStep { id: Text, from: Sky, to: Sky }
 
 // A position in `autumns`.
 pub var year = saved.draft_year() else 0
@@ -25,6 +28,9 @@ pub var sky_id = my_skies.last_shown()
 var version = Version { rules: saved.draft_rules() else patterns.first_rules }
 pub var history = undo.History<Version>.new()
 var last_slider: Text? = none
+
+// Why the latest edit to a sky changed nothing. It isn't a toast, since those cover the stars.
+pub var complaint: Text? = none
 
 pub live rules = @version.rules
 pub live sky: Sky? = if @sky_id is some(id) { my_skies.get(id) } else { none }
@@ -62,6 +68,30 @@ pub fn start_sky() { show_sky(my_skies.add(skies.copy_of(@autumn))) }
 pub fn delete_sky(id: Text) {
   my_skies.delete(id)
   if @sky_id == id { go_to(@year) }
+}
+
+pub fn edit_sky(wanted: Edit) {
+  id = copy @sky_id else return
+  from = my_skies.get(id) else return
+  to = hanging.edited(from, wanted) catch refusal {
+    explain(refusal.why())
+    return
+  }
+
+  if to == from { return }
+  before = copy @version
+  my_skies.rehang(id, to)
+  @history.record(before)
+  @version.sky_step = SkyStep { id, from, to }
+  after_change(before)
+}
+
+pub action explain(why: Text) {
+  restart if running
+
+  @complaint = why
+  await sleep(6s)
+  @complaint = none
 }
 
 // Another tab may change or delete the sky on show.
@@ -104,23 +134,50 @@ fn swap_in(others: [Rule]) {
 
 fn change(make_change: fn(edit List<Rule>)) {
   before = copy @version
-  @history.change(edit @version, it => make_change(edit it.rules))
+  @history.change(edit @version, it => {
+    make_change(edit it.rules)
+    if it.rules != before.rules { it.sky_step = none }
+  })
+
   after_change(before)
 }
 
 pub fn undo_change() {
   before = copy @version
-  if @history.undo(edit @version) { after_change(before) }
+  if not @history.undo(edit @version) { return }
+  if before.sky_step is some(step) {
+    if my_skies.get(step.id) is none { return undo_change() }
+    retrace(step.id, step.to, step.from)
+  }
+
+  after_change(before)
 }
 
 pub fn redo_change() {
   before = copy @version
-  if @history.redo(edit @version) { after_change(before) }
+  if not @history.redo(edit @version) { return }
+  if copy @version.sky_step is some(step) {
+    if my_skies.get(step.id) is none { return redo_change() }
+    retrace(step.id, step.from, step.to)
+  }
+
+  after_change(before)
+}
+
+// Shows a sky and takes it from one version to another, unless that would lose another tab's work.
+fn retrace(id: Text, from: Sky, to: Sky) {
+  @sky_id = id
+  if my_skies.get(id) == from {
+    my_skies.rehang(id, to)
+  } else {
+    toasts.show("Another tab has changed this sky, so it stays as it is.", kind: :warning)
+  }
 }
 
 // `before` is what this tab was showing.
 fn after_change(before: Version) {
   @last_slider = none
+  @complaint = none
   playback.close()
   links.clear_address()
   my_skies.keep_shown(@sky_id)

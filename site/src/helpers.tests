@@ -58,3 +58,13 @@ pub fn listed_skies(tab: BrowserTab) -> List<Text> {
   tab.press("escape")
   listed
 }
+
+pub fn fill(tab: BrowserTab, field: Str, text: Str) {
+  tab.type(field, text)
+  tab.press("enter")
+}
+
+// A star's across, up and weight, as its fields give them.
+pub fn figures(tab: BrowserTab, star: Str) -> Text {
+  ["across", "up", "weight"].map(field => tab.value("{star}, {field}")).join(" ")
+}

@@ -23,6 +23,9 @@ pub fn add(sky: Sky) -> Text {
   id
 }
 
+// Does nothing if the sky has been deleted.
+pub fn rehang(id: Text, sky: Sky) { @stored.change(id, it => it = sky) }
+
 pub fn delete(id: Text) { @stored.remove(id) }
 
 pub fn last_shown() -> Text? { @shown.value }

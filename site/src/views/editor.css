@@ -1,7 +1,7 @@
 .editor {
   grid-area: editor;
-  display: grid;
-  grid-template: auto minmax(0, 1fr) auto / minmax(0, 1fr);
+  display: flex;
+  flex-direction: column;
   border-inline-end: 1px solid var(--line);
 }
 
@@ -13,7 +13,10 @@
 .gauge { flex: 1 0 100%; height: 5px; border-radius: 3px; background: var(--line); overflow: hidden }
 .gauge i { display: block; height: 100%; background: var(--fill); transition: width 0.15s }
 
-.rules { position: relative; padding: 0 1rem 0.75rem; overflow-y: auto; outline: none; scrollbar-width: thin }
+.parts { flex: none; margin: 0 1rem 0.6rem }
+.part { flex: 1 1 auto; display: flex; flex-direction: column; min-height: 0; margin: 0; padding: 0 }
+
+.rules { flex: 1 1 auto; position: relative; padding: 0 1rem 0.75rem; overflow-y: auto; outline: none; scrollbar-width: thin }
 .rules > p { margin: 0 0 0.5rem; font-size: 0.8rem }
 .rules :global(ul) { display: grid; grid-template-columns: minmax(0, 1fr); gap: 0.4rem }
 

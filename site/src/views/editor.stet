@@ -1,44 +1,66 @@
-// The panel in which the rules are written.
+// The panel in which the rules are written, and the player's own stars are hung.
 import icons { Icon }
 import extra/sortable { Sortable }
 import widgets/menus
+import widgets/tabs
 import widgets/toasts
 import ../game
 import ../model/patterns { answers, patterns }
 import ../model/rules { Rule, max_rules }
 import ../saved
 import ./rule_card { RuleCard }
+import ./sky_form { SkyForm }
 
 fn number_of(rule: Rule) -> Int { (game.rules.find_where(it => it.id == rule.id) else 0) + 1 }
 
+// Under a sky of the player's, the panel has either the rules or the stars.
+table Part | label: Str {
+  rules    | "Rules"
+  stars    | "Stars"
+}
+
+var part = Part.rules
+
+pub fn show_stars() { @part = :stars }
+
 pub view Editor() {
-  <aside class="editor" aria-label="Growth rules">
+  live shows_stars = game.sky is not none and @part == :stars
+
+  <aside class="editor" aria-label={if @shows_stars { "My sky’s stars" } else { "Growth rules" }}>
     <Tally/>
-    <div class="rules" tabindex="-1">
-      <p class="muted">"In each round, every tip follows the first rule that fits it."</p>
-      <Sortable
-        items={game.rules}
-        id={rule => rule.id}
-        name={rule => rule.action.move.label}
-        label="Rules"
-        by_handle_only
-        on.move={game.reorder(value)}
+    if game.sky is some(sky) {
+      <tabs.Tabs
+        id="parts"
+        class="parts"
+        aria-label="What to edit"
+        items={Part.all}
+        selected={@part}
+        on.select={@part = value}
       >
-        view row(rule) { <RuleCard rule={rule} number={number_of(rule)}/> }
-      </Sortable>
-      if game.rules.is_empty() {
-        <p class="empty">"With no rules, the stag grows only two buds."</p>
-      }
-    </div>
+        view label(choice) { {choice.label} }
+      </tabs.Tabs>
+      <tabs.Panel id="parts" class="part">
+        if @shows_stars { <SkyForm key={game.sky_id} sky={sky}/> } else { <Rules/> }
+      </tabs.Panel>
+    } else {
+      <Rules/>
+    }
     <footer>
-      <button
-        class="small"
-        disabled={game.rules.size >= max_rules}
-        on.click={game.revise(:add_rule)}
-      >
-        <Icon name={icons.plus}/>
-        "Add a rule"
-      </button>
+      if @shows_stars {
+        <button class="small" on.click={game.edit_sky(:add_star)}>
+          <Icon name={icons.plus}/>
+          "Add a star"
+        </button>
+      } else {
+        <button
+          class="small"
+          disabled={game.rules.size >= max_rules}
+          on.click={game.revise(:add_rule)}
+        >
+          <Icon name={icons.plus}/>
+          "Add a rule"
+        </button>
+      }
       <Patterns/>
       <button
         class="ghost small icon end"
@@ -60,6 +82,25 @@ pub view Editor() {
       </button>
     </footer>
   </aside>
+}
+
+view Rules() {
+  <div class="rules" tabindex="-1">
+    <p class="muted">"In each round, every tip follows the first rule that fits it."</p>
+    <Sortable
+      items={game.rules}
+      id={rule => rule.id}
+      name={rule => rule.action.move.label}
+      label="Rules"
+      by_handle_only
+      on.move={game.reorder(value)}
+    >
+      view row(rule) { <RuleCard rule={rule} number={number_of(rule)}/> }
+    </Sortable>
+    if game.rules.is_empty() {
+      <p class="empty">"With no rules, the stag grows only two buds."</p>
+    }
+  </div>
 }
 
 fn remove(entry: saved.Entry) {

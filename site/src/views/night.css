@@ -16,6 +16,21 @@ canvas { position: absolute; width: 100%; height: 100%; outline-offset: -2px }
 
 canvas:focus-visible + .keys { display: block }
 
+.complaint {
+  position: absolute;
+  inset: auto 0.5rem 0.5rem;
+  width: fit-content;
+  margin: 0 auto;
+  padding: 0.45rem 0.8rem;
+  border: 1px solid var(--ember);
+  border-radius: 8px;
+  background: #0c0f26ee;
+  color: var(--ember);
+  font-size: 0.9rem;
+  overflow-wrap: anywhere;
+  pointer-events: none;
+}
+
 .note {
   position: absolute;
   left: clamp(0.25rem, var(--x) - 8rem, 100% - 16.25rem);
@@ -26,6 +41,7 @@ canvas:focus-visible + .keys { display: block }
   border-radius: 8px;
   background: #0c0f26ee;
   font-size: 0.8rem;
+  overflow-wrap: anywhere;
   pointer-events: none;
 }
 

@@ -103,6 +103,7 @@ pub view Night() {
     ></canvas>
     <p id="night-keys" class="keys">"← → for each star, ↑ ↓ for each branch"</p>
     if playback.cue is some(cue) and cue.event is not :growing | :sinking { <Legend/> }
+    if game.complaint is some(why) { <p class="complaint" role="alert">{why}</p> }
     <div aria-live="polite">
       if @subject is some(subject) and @anchor is some(anchor) {
         <Card subject={subject} anchor={anchor}/>

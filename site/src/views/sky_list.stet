@@ -5,6 +5,12 @@ import widgets/menus
 import ../game
 import ../model/skies { Kept }
 import ../my_skies
+import ./editor
+
+fn start_sky() {
+  game.start_sky()
+  editor.show_stars()
+}
 
 action ask_to_delete(kept: Kept) {
   skip if running
@@ -24,7 +30,7 @@ pub view SkyList() {
       "My skies"
       <Icon name={icons.chevron_down}/>
     }
-    <menus.MenuItem on.click={game.start_sky()}><Icon name={icons.plus}/>"New sky"</menus.MenuItem>
+    <menus.MenuItem on.click={start_sky()}><Icon name={icons.plus}/>"New sky"</menus.MenuItem>
     if not my_skies.oldest_first.is_empty() { <hr/> }
     for kept in my_skies.oldest_first { <Entry kept={kept}/> }
   </menus.Menu>

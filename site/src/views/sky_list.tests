@@ -22,7 +22,7 @@ test "a new sky copies what's on show, keeps my rules, and outlasts a reload" {
   new_sky(tab)
   tab.reload()
   expect title(tab) == "My sky" and tally(tab) == geese and moves(tab).size == 4
-  expect listed_skies(tab) == ["My sky"] and tab.count(css("[aria-selected=true]")) == 0
+  expect listed_skies(tab) == ["My sky"] and tab.count(css(".years [aria-selected=true]")) == 0
   tab.click("Geese")
   tab.reload()
   expect title(tab) == "Autumn 2: The Geese"
