@@ -25,6 +25,9 @@ pub var year = saved.draft_year() else 0
 
 // One of the player's skies, which is shown in place of the autumn for as long as it exists.
 pub var sky_id = my_skies.last_shown()
+
+// That sky as it would be, while one of its stars is being dragged.
+var preview: Sky? = none
 var version = Version { rules: saved.draft_rules() else patterns.first_rules }
 pub var history = undo.History<Version>.new()
 var last_slider: Text? = none
@@ -33,7 +36,8 @@ var last_slider: Text? = none
 pub var complaint: Text? = none
 
 pub live rules = @version.rules
-pub live sky: Sky? = if @sky_id is some(id) { my_skies.get(id) } else { none }
+pub live saved_sky: Sky? = if @sky_id is some(id) { my_skies.get(id) } else { none }
+pub live sky: Sky? = if @preview is some(dragged) { dragged } else { @saved_sky }
 pub live is_loading = @sky_id is not none and my_skies.is_loading
 live autumn = @sky?.autumn() else autumns[@year]
 pub live trial = Trial(@autumn, @rules)
@@ -73,17 +77,29 @@ pub fn delete_sky(id: Text) {
 pub fn edit_sky(wanted: Edit) {
   id = copy @sky_id else return
   from = my_skies.get(id) else return
-  to = hanging.edited(from, wanted) catch refusal {
-    explain(refusal.why())
-    return
-  }
-
+  to = attempt(from, wanted) else return
   if to == from { return }
   before = copy @version
   my_skies.rehang(id, to)
   @history.record(before)
   @version.sky_step = SkyStep { id, from, to }
   after_change(before)
+}
+
+// Shows what an edit would do, without making it. If it's refused, the last one stays on show.
+pub fn preview_edit(wanted: Edit) {
+  from = copy @saved_sky else return
+  @preview = attempt(from, wanted) else return
+}
+
+pub fn end_preview() { @preview = none }
+
+fn attempt(from: Sky, wanted: Edit) -> Sky? {
+  @complaint = none
+  hanging.edited(from, wanted) catch refusal {
+    explain(refusal.why())
+    return none
+  }
 }
 
 pub action explain(why: Text) {
@@ -94,7 +110,7 @@ pub action explain(why: Text) {
   @complaint = none
 }
 
-// Another tab may change or delete the sky on show.
+// A drag changes the sky on show before any edit is made, and so may another tab.
 task close_stale_replay {
   restart on @sky
 

@@ -1,11 +1,13 @@
 // The canvas, which is painted again whenever what it shows or its size changes.
 import browser
+import ../drawing/dragging { Grip }
 import ../drawing/picture
 import ../drawing/pointing
 import ../drawing/staging
 import ../drawing/touring
 import ../drawing/vector { Vector }
 import ../game
+import ../model/hanging { Edit }
 import ../playback
 import ../replay/notes { Subject }
 import ./legend { Legend }
@@ -20,6 +22,7 @@ type Asking = pointer(Vector) | keys(Subject)
 // The size and a pointer are in the page's pixels.
 var size = Vector {}
 var asking: Asking? = none
+var grip: Grip? = none
 
 // The id of the rule whose branches are picked out.
 var spotlit_rule: Int? = none
@@ -51,7 +54,54 @@ pub fn spotlight(rule: Int?) { @spotlit_rule = rule }
 
 fn point(event: PointerEvent) { @asking = :pointer(Vector { x: event.x, y: event.y }) }
 
+fn place_under(event: PointerEvent) -> Vector {
+  @scene.camera.from_canvas(Vector { x: event.x, y: event.y }, @size)
+}
+
+fn press(event: PointerEvent) {
+  if @grip is some(held) and held.pointer != event.id { return }
+  point(event)
+  if game.sky is not none and event.button == 0 {
+    @grip = dragging.grip_at(@scene, event.id, place_under(event))
+  }
+}
+
+fn move(event: PointerEvent) {
+  if @grip is none { return point(event) }
+  wanted = drag_to(event) else return
+
+  // The card would hide the antlers as they regrow.
+  @asking = none
+  game.preview_edit(wanted)
+}
+
+// The whole drag is one edit, which is made or refused where the star is dropped.
+fn release(event: PointerEvent) {
+  if @grip?.pointer != event.id { return }
+  wanted = drag_to(event)
+  let_go()
+  game.edit_sky(wanted else return)
+}
+
+fn drag_to(event: PointerEvent) -> Edit? {
+  place = place_under(event)
+  if edit @grip is some(held) and held.pointer == event.id { held.drag_to(place) } else { none }
+}
+
+fn let_go() {
+  @grip = none
+  game.end_preview()
+}
+
+// An Undo or another tab may take away the star that's being dragged.
+task drop_stale_grip {
+  restart on game.sky_id, game.saved_sky
+
+  let_go()
+}
+
 fn step(event: KeyEvent) {
+  if event.key == "Escape" { return let_go() }
   if event.alt or event.ctrl or event.meta { return }
   chosen = match event.key {
     "ArrowRight" => touring.next(touring.stars(@scene), @subject)
@@ -86,7 +136,7 @@ task repaint {
 }
 
 pub view Night() {
-  <div class="night">
+  <div class="night" class.mine={game.sky is not none}>
     <canvas
       id="night"
       role="img"
@@ -94,10 +144,16 @@ pub view Night() {
       on.mount={follow_size(element)}
       aria-describedby="night-keys"
       tabindex="0"
-      on.pointerdown={point(event)}
-      on.pointermove={point(event)}
+      class.over-star={@subject is some(:star(_))}
+      class.dragging={@grip?.has_moved else false}
+      on.pointerdown={press(event)}
+      on.pointermove={move(event)}
+      on.pointerup={release(event)}
       on.pointerleave={if not event.touch { @asking = none }}
-      on.pointercancel={@asking = none}
+      on.pointercancel={
+        @asking = none
+        let_go()
+      }
       on.keydown={step(event)}
       on.blur={if @asking is some(:keys(_)) { @asking = none }}
     ></canvas>

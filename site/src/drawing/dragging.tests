@@ -1,0 +1,111 @@
+import test_tabs { BrowserTab, css, open_blank_tab, open_tab }
+import ../helpers { figures, moves, new_sky, pixel, settle, tally, title }
+
+with test_tabs
+
+fn point(tab: BrowserTab, across: F64, up: F64) {
+  (x, y) = pixel(tab, across, up)
+  tab.point_at(css("canvas"), x, y)
+}
+
+// In a new sky from the Crown, Haw is at (-2, 11), and Rowan at (-5, 13).
+fn pick_up_haw() -> BrowserTab {
+  tab = open_tab("/")
+  new_sky(tab)
+  point(tab, -2.0, 11.0)
+  tab.pointer_down()
+  tab
+}
+
+test "the antlers regrow as a star is dragged, and the whole drag is one step" {
+  set_time_limit(2m)
+  tab = pick_up_haw()
+  point(tab, -8.2, 4.3)
+  expect figures(tab, "Haw") == "-8 4 2" and tally(tab)[0] != "108 of 200"
+  point(tab, -4.0, 12.0)
+  expect figures(tab, "Haw") == "-8 4 2"
+  expect tab.is_visible("Rowan and Haw must be at least 2 hands apart.")
+  point(tab, -3.0, 13.0)
+  tab.pointer_up()
+  expect figures(tab, "Haw") == "-3 13 2" and tab.count(css(".complaint")) == 0
+  tab.press("control+z")
+  expect figures(tab, "Haw") == "-2 11 2" and tab.is_disabled("Undo")
+  tab.click("Redo")
+  tab.reload()
+  expect moves(tab).size == 5
+  tab.click("Stars")
+  expect figures(tab, "Haw") == "-3 13 2"
+}
+
+test "a star that's dropped where it can't hang goes back, and the page says why" {
+  (across, up, why) = each(
+    (-4.0, 12.0, "Rowan and Haw must"),
+    (-2.0, 14.0, "Stars hang from"),
+    (12.0, 11.0, "Stars hang from"),
+  )
+  tab = pick_up_haw()
+  point(tab, -2.0, 13.0)
+  point(tab, across, up)
+  tab.pointer_up()
+  expect figures(tab, "Haw") == "-2 11 2" and tab.is_disabled("Undo")
+  expect tab.has_text(css(".complaint"), why)
+}
+
+test "Escape calls off a drag" {
+  tab = pick_up_haw()
+  point(tab, 0.0, 5.0)
+  tab.press("escape")
+  tab.pointer_up()
+  expect figures(tab, "Haw") == "-2 11 2" and tab.is_disabled("Undo")
+}
+
+test "a drag is called off if another tab changes the sky" {
+  set_time_limit(2m)
+  tab = pick_up_haw()
+  point(tab, 0.0, 5.0)
+  other = open_tab("/")
+  for target in ["Stars", "Remove Ember"] { other.click(target) }
+  point(tab, 0.0, 6.0)
+  tab.pointer_up()
+  expect figures(tab, "Haw") == "-2 11 2" and figures(tab, "Sloe") == "2 11 2"
+}
+
+test "a click on a fallen star leaves the replay open, and dragging it into the sky closes it" {
+  tab = open_tab("/")
+  new_sky(tab)
+  settle(tab)
+  point(tab, 8.0, -9.53)
+  tab.pointer_down()
+  tab.pointer_up()
+  expect title(tab) == "Fallen: My sky" and tab.count(css(".complaint")) == 0
+  tab.pointer_down()
+  point(tab, 9.0, 5.0)
+  expect title(tab) == "My sky"
+  tab.pointer_up()
+  expect figures(tab, "Cinder") == "9 5 2"
+}
+
+test "an autumn's stars can't be dragged" {
+  tab = open_tab("/")
+  point(tab, -2.0, 11.0)
+  tab.pointer_down()
+  point(tab, -8.0, 4.0)
+  tab.pointer_up()
+  expect tally(tab) == ["108 of 200", "6 of 6"] and tab.is_disabled("Undo")
+}
+
+test "on a phone, a finger drags a star from just beside it, unless the touch is interrupted" {
+  set_time_limit(2m)
+  tab = open_blank_tab()
+  tab.add_touch_screen()
+  tab.resize(390, 800)
+  tab.visit("/")
+  new_sky(tab)
+  (from, to) = (pixel(tab, 9.0, 10.0), pixel(tab, 7.0, 4.0))
+  for is_interrupted in [true, false] {
+    tab.finger_down(css("canvas"), from.0, from.1)
+    tab.finger_move(css("canvas"), to.0, to.1)
+    if is_interrupted { tab.cancel_touch() } else { tab.finger_up() }
+    expect figures(tab, "Cinder") == if is_interrupted { "8 10 2" } else { "6 4 2" }
+  }
+}
