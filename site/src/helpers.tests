@@ -1,5 +1,5 @@
 // Ways to read the page back, which the page tests share.
-import test_tabs { BrowserTab, TestColor, css, role }
+import test_tabs { BrowserTab, TestColor, css, open_blank_tab, role }
 
 // The bone that's used and the stars within reach, as in ["12 of 200", "0 of 6"].
 pub fn tally(tab: BrowserTab) -> List<Text> { tab.texts(css(".tally dd:not(.gauge)")) }
@@ -67,4 +67,15 @@ pub fn fill(tab: BrowserTab, field: Str, text: Str) {
 // A star's across, up and weight, as its fields give them.
 pub fn figures(tab: BrowserTab, star: Str) -> Text {
   ["across", "up", "weight"].map(field => tab.value("{star}, {field}")).join(" ")
+}
+
+pub fn open_with(key: Str, text: Str) -> BrowserTab {
+  tab = open_blank_tab()
+  tab.store(:local, key, text)
+  tab.visit("/")
+  tab
+}
+
+pub fn open_with_rules(rules: Str) -> BrowserTab {
+  open_with("antlers.draft", `{"year":0,"rules":"` + rules + `"}`)
 }

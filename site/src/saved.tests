@@ -1,24 +1,15 @@
 import json
 import random
 import test_tabs { BrowserTab, css, open_blank_tab, open_tab, role, wait }
-import ./helpers { caption, earlier_entries, moves, pick, settle, tally, title }
+import ./helpers {
+  caption, earlier_entries, moves, open_with, open_with_rules, pick, settle, tally, title,
+}
 import ./model/patterns { answers }
 
 with test_tabs
 
 const thrifty_rules = "if perch then rest, if beam and thinner 3 then thicken, "
   + "if longer 5 and fewer 2 then fork 25, seek 5"
-
-fn open_with(key: Str, text: Str) -> BrowserTab {
-  tab = open_blank_tab()
-  tab.store(:local, key, text)
-  tab.visit("/")
-  tab
-}
-
-fn open_with_rules(rules: Str) -> BrowserTab {
-  open_with("antlers.draft", `{"year":0,"rules":"` + rules + `"}`)
-}
 
 fn awards(tab: BrowserTab) -> List<Text> { tab.texts(css(".award small")) }
 

@@ -10,8 +10,10 @@ pub const ground = 8.1
 
 pub data Camera { center: Vector = Vector { y: -2.0 }, zoom: F64 = 1.0 }
 
-// The camera at rest shows at least this far down.
+// The camera at rest shows at least this far down, up and to each side.
 pub const lowest_in_view = Camera {}.center.y + view_height / 2.0
+pub const highest_in_view = Camera {}.center.y - view_height / 2.0
+pub const widest_in_view = view_width / 2.0
 
 // `size` is the canvas's, in pixels. This is how many of them make a hand.
 pub fn Camera.scale(self, size: Vector) -> F64 {

@@ -1,7 +1,9 @@
 // Where stars and broken limbs are, from the sky down to the grass.
 import math { pi }
+import ../model/skies { weights }
+import ../model/stars { Star }
 import ../model/trial { Trial }
-import ./camera { ground, lowest_in_view }
+import ./camera { ground, highest_in_view, lowest_in_view, widest_in_view }
 import ./easing { drop, during, mix, smooth }
 import ./pose
 import ./scene { Bone, Light, point_radius, star_radius }
@@ -13,41 +15,114 @@ const foreshortening = 0.36
 // A fallen star stays this many hands clear of the picture's edge.
 const edge_gap = 0.2
 
+// Fallen stars lie this far apart, which is just over the width of the heaviest. That leaves room
+// for twelve in one row across the picture.
+const landing_gap = 1.04
+
 // Each star, on its tip or on the ground. `bones` has every branch.
 pub fn seated(trial: Trial, stage: Int, bones: [Bone]) -> List<Light> {
   claim result.size == trial.autumn.stars.size
   claim every index, light in result { light.weight == trial.autumn.stars[index].weight }
 
-  var lights = List<Light>(), piles = Map<Int, F64>()
-  for seat in trial.stages[stage].seats {
+  (on_tips, on_ground) = (perches(trial, stage, bones), landings(trial.autumn.stars))
+  var lights = List<Light>()
+  for index, seat in trial.stages[stage].seats {
     weight = seat.star.weight
-    if seat.tip is some(tip) {
-      // Stars that share a tip pile up on it.
-      edit pile = piles.get_or_insert(tip, 0.0)
-      place = bones[tip].end - Vector { y: pile + star_radius(weight) }
-      pile += 2.0 * star_radius(weight)
+    if on_tips.get(index) is some(place) {
       lights.push(Light { place, weight })
     } else {
-      lights.push(Light { place: landing(trial, Vector.of(seat.star.place)), weight, fallen: 1.0 })
+      lights.push(Light { place: on_ground[index], weight, fallen: 1.0 })
     }
   }
 
   lights
 }
 
-// Fallen stars keep the shape of their constellation. A deep one is flattened further, so that its
-// nearest star's points stay in the picture.
-fn landing(trial: Trial, place: Vector) -> Vector {
-  highest = trial.autumn.stars.map(star => Vector.of(star.place).y).min() else place.y
+data Perched { star: Int, tip: Int, place: Vector, radius: F64 }
+
+// The places of the stars that have tips, by their positions in the sky's list. Stars that share a
+// tip pile up on it. The player's may crowd together or hang at the very edge, so those also pile
+// up on neighboring tips, and are kept inside the picture.
+fn perches(trial: Trial, stage: Int, bones: [Bone]) -> Map<Int, Vector> {
+  is_mine = trial.autumn.is_mine
+  var stars = List<Perched>()
+  for star, seat in trial.stages[stage].seats {
+    tip = seat.tip else continue
+    radius = star_radius(seat.star.weight)
+    var place = bones[tip].end - Vector { y: radius }
+    if is_mine {
+      place.x = place.x.clamp(radius - widest_in_view, widest_in_view - radius)
+    }
+
+    stars.push(Perched { star, tip, place, radius })
+  }
+
+  // They're piled from the lowest tip up. That goes by how the tips grew, so that the order doesn't
+  // change as they sag.
+  stars.sort_by(it => trial.branches()[it.tip].end.y)
+  for upper in 0..stars.size {
+    for lower in 0..upper {
+      if not is_mine and stars[lower].tip != stars[upper].tip { continue }
+      rise = clearance(stars[lower], stars[upper]) else continue
+      stars[upper].place.y = min(stars[upper].place.y, stars[lower].place.y - rise)
+    }
+  }
+
+  if is_mine { press_into_view(edit stars) }
+  Map.of(stars, it => (it.star, it.place))
+}
+
+// A pile that sticks out of the top of the picture is pressed down, from its highest star.
+fn press_into_view(edit stars: List<Perched>) {
+  for lower in reverse 0..stars.size {
+    var y = max(stars[lower].place.y, highest_in_view + stars[lower].radius)
+    for upper in stars[lower + 1..] {
+      if clearance(stars[lower], upper) is some(rise) { y = max(y, upper.place.y + rise) }
+    }
+
+    stars[lower].place.y = y
+  }
+}
+
+// How far one star has to be above another, unless they're far enough apart sideways.
+fn clearance(one: Perched, other: Perched) -> F64? {
+  (gap, across) = (one.radius + other.radius, one.place.x - other.place.x)
+  if across.abs() < gap { (gap * gap - across * across).sqrt() } else { none }
+}
+
+// Where each star lands if it falls. Fallen stars keep the shape of their constellation, but a deep
+// one is flattened further, so that its nearest star's points stay in the picture.
+fn landings(stars: [Star]) -> List<Vector> {
+  highest = stars.map(star => Vector.of(star.place).y).min() else return []
   back = ground + 0.35
   var squash = foreshortening
-  for star in trial.autumn.stars {
+  for star in stars {
     depth = Vector.of(star.place).y - highest
     room = lowest_in_view - edge_gap - point_radius(star.weight) - back
     if depth * squash > room { squash = room / depth }
   }
 
-  Vector { x: place.x, y: back + (place.y - highest) * squash }
+  var places = List<Vector>()
+  for star in stars {
+    place = Vector.of(star.place)
+    places.push(beside(places, Vector { x: place.x, y: back + (place.y - highest) * squash }))
+  }
+
+  places
+}
+
+// A star that would land on another rolls sideways, to the nearest place that's clear.
+fn beside(taken: [Vector], wanted: Vector) -> Vector {
+  limit = widest_in_view - edge_gap - point_radius(weights.high)
+  choices = [wanted.x] + taken.flat_map(other => [other.x - landing_gap, other.x + landing_gap])
+  choices
+      .map(x => Vector { x, y: wanted.y })
+      .filter(
+        it => it.x.abs() <= limit
+          and taken.all(other => (it - other).length() > landing_gap - 0.001)
+      )
+      .min_by(it => (it.x - wanted.x).abs().ordered_bits())
+    else panic("there's room for twelve")
 }
 
 // The stars on their way from one set of places to another. They glide to a tip, but they drop to

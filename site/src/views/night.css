@@ -36,6 +36,10 @@ canvas:focus-visible + .keys { display: block }
   pointer-events: none;
 }
 
+/* The player's stars may rest or land in any corner, but never beside the stag. */
+.mine .keys { inset: 64% 0.4rem auto auto }
+.mine :global(.legend) { top: 64% }
+
 .note {
   position: absolute;
   left: clamp(0.25rem, var(--x) - 8rem, 100% - 16.25rem);

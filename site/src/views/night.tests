@@ -1,5 +1,5 @@
 import test_tabs { BrowserTab, TestColor, css, open_blank_tab, open_tab }
-import ../helpers { color_at, pixel, settle }
+import ../helpers { caption, color_at, fill, new_sky, open_with_rules, pixel, settle, title }
 import ../model/autumns { autumns }
 import ../model/notation
 import ../model/patterns { first_rules }
@@ -277,4 +277,59 @@ test "a branch that the keys chose has its note in the picture, until an Undo ta
   expect tab.bounding_box(css(".note")).y >= tab.bounding_box(css("canvas")).y
   expect note_after(tab, "control+z").is_empty()
   expect note_after(tab, "up")[0] == "Main beam, the bud"
+}
+
+test "two stars of mine share a tip, where both can be read, until one is a stone heavier" {
+  set_time_limit(2m)
+  tab = open_with_rules("if above 4 then rest, if thinner 3 then thicken, bend_up 3")
+  new_sky(tab)
+  for name in ["Haw", "Sloe", "Bramble", "Cinder"] { tab.click("Remove {name}") }
+  fill(tab, "Ration", "60")
+  for (number, name, across, weight) in [(1, "Castor", "4", "4"), (2, "Pollux", "6", "2")] {
+    fill(tab, "Star {number}, name", name)
+    for (field, typed) in [("across", across), ("up", "5"), ("weight", weight)] {
+      fill(tab, "{name}, {field}", typed)
+    }
+  }
+
+  settle(tab)
+  expect title(tab) == "Held: My sky" and caption(tab).starts_with("All 2 stars rest on 36 units")
+  expect note_at(tab, 4.6, 4.5) == ["Castor, 4 stones", "Resting on a tip"]
+  expect note_at(tab, 4.6, 5.3) == ["Pollux, 2 stones", "Resting on a tip"]
+  beam = note_at(tab, 0.79, 0.32)
+  expect beam[3] == "Carries 6 stones" and beam[4].ends_with(" 90%")
+
+  fill(tab, "Pollux, weight", "3")
+  tab.click("Let the sky settle")
+  for _ in 0..4 { tab.click("Step forward") }
+  expect caption(tab) == "The right beam, at the skull, is bent to 105% of what it can bear."
+  tab.click("Skip to the end")
+  expect caption(tab).starts_with("2 of 2 stars fell.")
+}
+
+test "stars that fall from the four corners lie in the picture, clear of the key to the colors" {
+  set_time_limit(2m)
+  tab = open_with_rules("")
+  tab.resize(each(1280, 390), 800)
+  new_sky(tab)
+  corners = [("Ember", -11, 3), ("Cinder", 11, 3), ("Rowan", -11, 13), ("Bramble", 11, 13)]
+  for (name, across, up) in corners {
+    fill(tab, "{name}, across", "{across}")
+    fill(tab, "{name}, up", "{up}")
+  }
+
+  settle(tab)
+  tab.focus(css("canvas"))
+  for (name, across, up) in corners {
+    // The highest land 8.45 hands below the skull, and the lowest as near as their points allow.
+    down = if up == 13 { 8.45 } else { 10.12 }
+    expect note_at(tab, F64(across), -down)[0].starts_with(name)
+    expect is_frosty(color_at(tab, F64(across) + 0.3, -down))
+  }
+
+  top = tab.bounding_box(css("canvas")).y
+  for box in tab.bounding_boxes(css(".legend, .keys")) {
+    expect pixel(tab, 0.0, 0.0).1 < box.y - top
+      and box.y + box.height - top < pixel(tab, 0.0, -7.0).1
+  }
 }
