@@ -204,5 +204,9 @@ fn after_change(before: Version) {
 
 // A sky only counts as held once the player has seen the replay's ending.
 pub fn note_outcome() {
-  if @trial.is_held() and @sky is none { saved.note_held(@year, @rules) }
+  if not @trial.is_held() { return }
+  match @sky {
+    some(mine) => my_skies.note_held(mine, @rules, saved.borrowed_rules())
+    none => saved.note_held(@year, @rules)
+  }
 }

@@ -2,15 +2,20 @@
 // never writes over a sky that it hasn't changed.
 import storage
 import uuid
+import ./model/rules { Rule }
+import ./model/scores { Score }
 import ./model/skies { Kept, Sky }
 
 // An id sorts after those of all older skies.
 live stored = storage.records<Sky>("antlers.skies")
 
+// A score is under its sky's shape, and stays there when the sky is changed or deleted.
+live scores = storage.records<Score>("antlers.scores")
+
 // The id of the sky that was last on show, or none if that was an autumn.
 live shown = storage.slot<Text?>("antlers.shown", none, shows_notice: false)
 
-pub live is_loading = @stored.is_loading
+pub live is_loading = @stored.is_loading or @scores.is_loading
 pub live oldest_first = @stored.all.map((id, sky) => Kept { id, sky }).sorted_by(it => it.id[..])
 
 pub fn get(id: Text) -> Sky? { @stored.all.get(id) }
@@ -27,6 +32,18 @@ pub fn add(sky: Sky) -> Text {
 pub fn rehang(id: Text, sky: Sky) { @stored.change(id, it => it = sky) }
 
 pub fn delete(id: Text) { @stored.remove(id) }
+
+pub fn score(sky: Sky) -> Score { @scores.all.get(sky.shape()) else Score() }
+
+pub fn note_held(sky: Sky, rules: [Rule], borrowed: Text?) {
+  change_score(sky, it => it.note(sky, rules, borrowed))
+}
+
+fn change_score(sky: Sky, change: fn(edit Score)) {
+  var changed = score(sky)
+  change(edit changed)
+  if changed != score(sky) { @scores.set(sky.shape(), changed) }
+}
 
 pub fn last_shown() -> Text? { @shown.value }
 

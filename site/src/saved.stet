@@ -43,6 +43,8 @@ pub fn borrow(link_rules: [Rule]) {
   @loan.set(if draft_rules() == link_rules { none } else { notation.write(link_rules) })
 }
 
+pub fn borrowed_rules() -> Text? { @loan.value }
+
 pub fn is_borrowed(rules: [Rule]) -> Bool { @loan.value == notation.write(rules) }
 
 pub fn best(year: Int) -> Earned? { @bests[year] }

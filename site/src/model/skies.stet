@@ -113,6 +113,27 @@ pub fn Hung.crowds(self, across: Int, up: Int) -> Bool {
   (@across - across).abs() < least_gap and (@up - up).abs() < least_gap
 }
 
+// Two skies are the same if they have the same ration, and the same places and weights in the same
+// order. Names don't count.
+pub spec fn is_same(one: Sky, other: Sky) -> Bool {
+  one.ration == other.ration
+    and one.stars.size == other.stars.size
+    and every index, star in one.stars {
+      twin = other.stars[index]
+      star.across == twin.across and star.up == twin.up and star.weight == twin.weight
+    }
+}
+
+// A text that skies share exactly if they're the same. Scores are saved under it, so it can't
+// change.
+pub fn Sky.shape(self) -> Text {
+  json.encode((@ration, @stars.map(star => (star.across, star.up, star.weight))))
+}
+
+pub proof fn shape_tells_skies_apart(one: Sky, other: Sky) {
+  claim (one.shape() == other.shape()) == is_same(one, other)
+}
+
 // A new sky, with the stars and ration of one that's being played.
 pub fn copy_of(autumn: Autumn) -> Sky {
   stars = autumn.stars.map(star => Hung {

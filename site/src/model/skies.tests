@@ -69,3 +69,7 @@ test "a copy is played with its autumn's stars, joined in order" {
   expect played.stars == autumn.stars and played.ration == autumn.ration
   expect played.figure == [[0, 1, 2, 3, 4, 5, 6, 7, 8][..autumn.stars.size].list()]
 }
+
+test "a sky's shape has its ration, places and weights in order, and none of its names" {
+  expect twins().shape() == "[60,[[4,5,4],[6,5,2]]]"
+}

@@ -7,6 +7,7 @@ import widgets/toasts
 import ../game
 import ../model/patterns { answers, patterns }
 import ../model/rules { Rule, max_rules }
+import ../my_skies
 import ../saved
 import ./rule_card { RuleCard }
 import ./sky_form { SkyForm }
@@ -118,7 +119,11 @@ view Patterns() {
       <menus.MenuItem on.click={game.adopt(pattern.rules)}>{pattern.name}</menus.MenuItem>
     }
     <hr/>
-    if game.sky is none {
+    if game.sky is some(sky) {
+      if my_skies.score(sky).best(sky) is some(best) {
+        <menus.MenuItem on.click={game.adopt(best.rules)}>"My best for this sky"</menus.MenuItem>
+      }
+    } else {
       if saved.best(game.year) is some(best) {
         <menus.MenuItem on.click={game.adopt(best.rules)}>"My best for this autumn"</menus.MenuItem>
       }

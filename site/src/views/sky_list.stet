@@ -6,6 +6,7 @@ import ../game
 import ../model/skies { Kept }
 import ../my_skies
 import ./editor
+import ./years { Award }
 
 fn start_sky() {
   game.start_sky()
@@ -37,9 +38,13 @@ pub view SkyList() {
 }
 
 view Entry(kept: Kept) {
+  live score = my_skies.score(kept.sky)
+  live best = @score.best(kept.sky)
+
   <div class="entry" role="none">
     <menus.RadioItem checked={game.sky_id == kept.id} on.click={game.show_sky(kept.id)}>
       <span class="name">{kept.sky.name}</span>
+      if @best is some(best) { <Award bone={best.bone} is_thrifty={false}/> }
     </menus.RadioItem>
     <menus.MenuItem aria-label="Delete {kept.sky.name}" on.click={ask_to_delete(kept)}>
       <Icon name={icons.trash}/>

@@ -8,8 +8,8 @@
 
 /* There's no room for the amount here, but a screen reader still needs it to end its sentence. */
 @media (width < 75rem) {
-  .award { position: relative }
-  .award small { position: absolute; width: 1px; height: 1px; overflow: hidden; clip-path: inset(50%) }
+  .years .award { position: relative }
+  .years .award small { position: absolute; width: 1px; height: 1px; overflow: hidden; clip-path: inset(50%) }
 }
 
 @media (width < 60rem) {

@@ -27,8 +27,8 @@ pub view Years() {
   </tabs.Tabs>
 }
 
-// A star for an autumn that's been held, which is gold if that was thrifty.
-view Award(bone: Int, is_thrifty: Bool) {
+// A star for a sky that's been held, which is gold if that was thrifty.
+pub view Award(bone: Int, is_thrifty: Bool) {
   <span class="award" class.thrifty={is_thrifty}>
     <Icon name={icons.star}/>
     <span class="sr-only">

@@ -1,0 +1,53 @@
+// How the player has done under one of their skies, and under any that's the same.
+import json { Json }
+import ./notation
+import ./records { Earned }
+import ./rules { Rule }
+import ./skies { Sky }
+import ./trial { Trial }
+
+// `rules` are the record's, in the notation of ./notation.
+pub type Score { rules: Text? = none }
+pub Score is Json
+
+pub fn Score.new() -> Score { Score {} }
+
+// The record's rules are tried afresh, so whatever is saved, it only counts for what it does here.
+pub fn Score.best(self, sky: Sky) -> Earned? {
+  claim if result is some(earned) {
+    tried = Trial(sky.autumn(), earned.rules)
+    tried.is_held() and tried.bone_used() == earned.bone
+  }
+
+  claim if result is some(earned) {
+    @rules is some(saved) and notation.read(saved) == earned.rules
+  }
+
+  // No record that does hold the sky is passed over.
+  claim if @rules is some(saved) and notation.read(saved) is some(rules) {
+    if Trial(sky.autumn(), rules).is_held() { result is not none }
+  }
+
+  rules = try notation.read(try @rules)
+  trial = Trial(sky.autumn(), rules)
+  if trial.is_held() { Earned { bone: trial.bone_used(), rules } } else { none }
+}
+
+// Keeps these rules if they aren't the `borrowed` ones, and hold the sky on less bone than before.
+pub fn Score.note(edit self, sky: Sky, rules: [Rule], borrowed: Text?) {
+  spec tried = Trial(sky.autumn(), rules)
+  spec earlier = (old self).best(sky)
+  claim if tried.is_held()
+      and borrowed != notation.write(rules)
+      and (earlier is none or earlier is some(best) and tried.bone_used() < best.bone) {
+    @rules == notation.write(rules)
+  } else {
+    @rules == old @rules
+  }
+
+  if borrowed == notation.write(rules) { return }
+  trial = Trial(sky.autumn(), rules)
+  if not trial.is_held() { return }
+  if @best(sky) is some(best) and best.bone <= trial.bone_used() { return }
+  @rules = notation.write(rules)
+}
