@@ -45,7 +45,9 @@ pub spec fn keeps_limits(name: Str, ration: Int, stars: [Hung]) -> Bool {
     }
 }
 
-spec fn is_name(name: Str) -> Bool { 1 <= unicode.grapheme_count(name) <= 24 }
+spec fn is_name(name: Str) -> Bool {
+  name == unicode.trim(name) and 1 <= unicode.grapheme_count(name) <= 24
+}
 
 spec fn are_apart(one: Hung, other: Hung) -> Bool {
   (across, up) = (one.across - other.across, one.up - other.up)
@@ -104,6 +106,7 @@ pub fn Sky.new(name: Str, ration: Int, stars: [Hung]) -> Sky {
 }
 
 fn check_name(name: Str) {
+  if name != unicode.trim(name) { fail Refusal.bad_name }
   if not (1 <= unicode.grapheme_count(name) <= longest_name) { fail Refusal.bad_name }
 }
 

@@ -59,7 +59,8 @@ test "a name has up to 24 characters, however many bytes they take" {
 test "a saved sky reads back, unless it has been made to break a limit" {
   saved = json.encode(twins())
   expect json.try_decode<Sky>(saved) == twins()
-  (from, to) = each((":60", ":401"), (`"across":6`, `"across":5`), ("Pollux", "Castor"))
+  (from, to) =
+    each((":60", ":401"), (`"across":6`, `"across":5`), ("Pollux", "Castor"), ("Pollux", " "))
   expect json.try_decode<Sky>(saved.replace(from, to)) is none
 }
 
