@@ -1,0 +1,64 @@
+import ./hanging { drawn_sky, edited }
+import ./patterns { answers }
+import ./plain_growth { lively_rules }
+import ./skies { crown, twin_rules, twins }
+
+const written = `["Twins",60,[["Castor",4,5,4],["Pollux",6,5,2]]]`
+
+test "a sky is written with its names, and those are trimmed as it's read" {
+  expect write_sky(twins()) == written
+  expect read(written.replace("Twins", " Twins").replace("Pollux", "Pollux "), "rest", none)
+    == SkyLink { sky: twins(), offer: :antlers(notation.read("rest") else []) }
+}
+
+test "a link that breaks any limit is damaged" {
+  (from, to) = each(
+    ("6,5,2", "4,5,2"),
+    ("6,5,2", "5,6,2"),
+    ("6,5,2", "12,5,2"),
+    ("6,5,2", "6,2,2"),
+    ("6,5,2", "6.5,5,2"),
+    ("6,5,2", "6,5,0"),
+    ("6,5,2", "6,5,258"),
+    ("6,5,2", "6,5"),
+    ("Pollux", "Castor "),
+    ("Pollux", " "),
+    ("Twins", "abcdefghijklmnopqrstuvwxy"),
+    ("60", "19"),
+    ("60", "401"),
+    (`,["Pollux",6,5,2]`, ""),
+  )
+  expect read(written.replace(from, to), none, "19") is none
+}
+
+test "a mark is from 2 to the ration, and never comes with rules" {
+  for mark in [2, 60] {
+    expect read(written, none, "{mark}")?.offer == :challenge(mark)
+  }
+
+  for mark in ["1", "61", "-5", "", "3.5"] { expect read(written, none, mark) is none }
+  expect read(written, "rest", "36") is none and read(written, none, none) is none
+  expect read(written, "fly", none) is none
+}
+
+test "a link that's cut short is damaged" {
+  for size in 0..written.size { expect read(written[..size], none, "36") is none }
+}
+
+test "a friend can win any challenge, whatever they call its stars" (seed: Int) {
+  var sky = drawn_sky(seed), score = Score()
+  for rules in answers + [twin_rules, lively_rules(seed)] { score.note(sky, rules, none) }
+  :challenge(mark) = challenge(sky, score)?.offer else return
+  opened = read(write_sky(sky), none, "{mark}")?.sky else panic("the link is damaged")
+  theirs = edited(opened, :rename_star(0, "Theirs")).autumn(mark: mark)
+  trial = Trial(theirs, score.best(sky)?.rules else [])
+  expect opened == sky and trial.is_held() and theirs.is_thrifty(trial.bone_used())
+}
+
+test "names don't count toward being the same, but the stars' order does" {
+  swapped = Sky("Twins", 60, twins().stars.reversed())
+  renamed = edited(edited(twins(), :rename("Pair")), :rename_star(0, "Cas"))
+  mine =
+    [crown(), swapped, twins(pollux_weight: 3), renamed, twins()].map(sky => Kept { id: "", sky })
+  expect first_same(mine, twins()) == 3 and first_same(mine[..3], twins()) is none
+}
