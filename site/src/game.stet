@@ -1,4 +1,5 @@
 // The sky that's being played, the player's rules, and the trial that follows from them.
+import router
 import extra/sortable
 import extra/undo
 import widgets/toasts
@@ -8,6 +9,7 @@ import ./model/hanging { Edit }
 import ./model/patterns
 import ./model/revising { Revision }
 import ./model/rules { Rule }
+import ./model/sharing { SkyLink }
 import ./model/skies { Sky }
 import ./model/trial { Trial }
 import ./my_skies
@@ -38,8 +40,13 @@ pub var complaint: Text? = none
 pub live rules = @version.rules
 pub live saved_sky: Sky? = if @sky_id is some(id) { my_skies.get(id) } else { none }
 pub live sky: Sky? = if @preview is some(dragged) { dragged } else { @saved_sky }
-pub live is_loading = @sky_id is not none and my_skies.is_loading
-live autumn = @sky?.autumn() else autumns[@year]
+pub live is_loading = my_skies.is_loading and (@sky_id is not none or links.is_sky_in_address())
+
+live autumn = match @sky {
+  some(mine) => mine.autumn(mark: my_skies.score(mine).mark)
+  none => autumns[@year]
+}
+
 pub live trial = Trial(@autumn, @rules)
 pub live is_borrowed = saved.is_borrowed(@rules)
 
@@ -50,9 +57,47 @@ task open_link {
     @sky_id = none
     saved.borrow(shared.rules)
     swap_in(shared.rules)
-  } else if links.is_in_address() {
-    toasts.show("That link is damaged, so here are your own rules.", kind: :warning)
+  } else if links.is_in_address() and not links.is_sky_in_address() {
+    warn_of_damage()
   }
+}
+
+// A sky's link waits until the player's own have been read. The browser doesn't reload the page for
+// a second link that only differs after the "#".
+task open_sky_link {
+  run while not my_skies.is_loading
+  restart on router.fragment()
+
+  if not links.is_sky_in_address() { return }
+  receive(links.sky_from_address() else return warn_of_damage())
+}
+
+fn warn_of_damage() {
+  toasts.show("That link is damaged, so here are your own rules.", kind: :warning)
+}
+
+fn receive(link: SkyLink) {
+  // A link never edits or removes one of the player's skies.
+  claim my_skies.rehang never called and my_skies.delete never called
+
+  match link.offer {
+    :antlers(theirs) => {
+      saved.borrow(theirs)
+      swap_in(theirs)
+    }
+    :challenge(mark) => my_skies.note_mark(link.sky, mark)
+  }
+
+  if sharing.first_same(my_skies.oldest_first, link.sky) is some(position) {
+    kept = my_skies.oldest_first[position]
+    @sky_id = kept.id
+    toasts.show("That sky is already in My skies, as “{kept.sky.name}”.")
+  } else {
+    @sky_id = my_skies.add(link.sky)
+    toasts.show("Added “{link.sky.name}” to My skies.", kind: :success)
+  }
+
+  my_skies.keep_shown(@sky_id)
 }
 
 // The rules carry over from one autumn to the next.

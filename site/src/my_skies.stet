@@ -39,6 +39,8 @@ pub fn note_held(sky: Sky, rules: [Rule], borrowed: Text?) {
   change_score(sky, it => it.note(sky, rules, borrowed))
 }
 
+pub fn note_mark(sky: Sky, mark: Int) { change_score(sky, it => it.note_mark(mark)) }
+
 fn change_score(sky: Sky, change: fn(edit Score)) {
   var changed = score(sky)
   change(edit changed)

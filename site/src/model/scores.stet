@@ -6,8 +6,14 @@ import ./rules { Rule }
 import ./skies { Sky }
 import ./trial { Trial }
 
-// `rules` are the record's, in the notation of ./notation.
-pub type Score { rules: Text? = none }
+// `rules` are the record's, in the notation of ./notation. `mark` is the least bone that any
+// challenge has asked for.
+pub type Score { rules: Text? = none, pub readonly mark: Int? = none }
+  // No mark is ever lost or raised.
+  claim every method {
+    if old @mark is some(earlier) { @mark is some(mark) and mark <= earlier }
+  }
+
 pub Score is Json
 
 pub fn Score.new() -> Score { Score {} }
@@ -45,9 +51,18 @@ pub fn Score.note(edit self, sky: Sky, rules: [Rule], borrowed: Text?) {
     @rules == old @rules
   }
 
+  claim @mark == old @mark
+
   if borrowed == notation.write(rules) { return }
   trial = Trial(sky.autumn(), rules)
   if not trial.is_held() { return }
   if @best(sky) is some(best) and best.bone <= trial.bone_used() { return }
   @rules = notation.write(rules)
+}
+
+pub fn Score.note_mark(edit self, mark: Int) {
+  claim @rules == old @rules
+  claim @mark == if old @mark is some(earlier) and earlier < mark { earlier } else { mark }
+
+  @mark = min(mark, @mark else mark)
 }

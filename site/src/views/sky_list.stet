@@ -44,7 +44,13 @@ view Entry(kept: Kept) {
   <div class="entry" role="none">
     <menus.RadioItem checked={game.sky_id == kept.id} on.click={game.show_sky(kept.id)}>
       <span class="name">{kept.sky.name}</span>
-      if @best is some(best) { <Award bone={best.bone} is_thrifty={false}/> }
+      if @score.mark is some(mark) { <small>"mark {mark}"</small> }
+      if @best is some(best) {
+        <Award
+          bone={best.bone}
+          is_thrifty={kept.sky.autumn(mark: @score.mark).is_thrifty(best.bone)}
+        />
+      }
     </menus.RadioItem>
     <menus.MenuItem aria-label="Delete {kept.sky.name}" on.click={ask_to_delete(kept)}>
       <Icon name={icons.trash}/>
