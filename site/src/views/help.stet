@@ -22,6 +22,7 @@ pub view Help() {
       </p>
       <Laws/>
       <Glossary/>
+      <OwnSkies/>
     </dialog.Sheet>
   }
 }
@@ -71,4 +72,40 @@ view Glossary() {
     <dt>"Loose star"</dt>
     <dd>"One with no tip within reach. It’s drawn in blue."</dd>
   </dl>
+}
+
+view OwnSkies() {
+  <h3>"Hanging your own sky"</h3>
+  <p>
+    "Under My skies, New sky copies the stars and ration on show. Keep as many as you like, and "
+    "delete one with its bin. The seven autumns can’t be edited."
+  </p>
+  <p>
+    "Drag a star about the picture, or type its place under Stars, beside Rules. There you can also "
+    "add, remove, rename and reweigh stars, rename the sky and set its ration. Lines join the stars "
+    "in order. Undo and Redo cover every edit, and Escape calls off a drag."
+  </p>
+  <p>
+    "A sky has 2 to 12 stars, and a ration of 20 to 400. Stars weigh 1 to 9. They hang at whole "
+    "hands, from −11 to 11 across and 3 to 13 up, at least two hands apart. Names have 1 to 24 "
+    "characters, and each star needs its own. An edit that would break a limit changes nothing."
+  </p>
+  <h3>"Records and challenges"</h3>
+  <p>
+    "Two skies are the same if they have the same ration, and the same places and weights in the "
+    "same order. Names don’t count. Your record shows in My skies, and as My best under Patterns, "
+    "for any sky of yours that’s the same. So it goes when you change the sky, and returns when you "
+    "change it back. The autumns’ records are separate."
+  </p>
+  <p>
+    "Share has two links to your sky. My antlers carries your rules, which are only borrowed, and "
+    "earn your friend nothing. A challenge carries no rules, but has your record as the mark to "
+    "match, so you need a record first. Opening either adds the sky to My skies, or shows the "
+    "oldest there that’s the same."
+  </p>
+  <p>
+    "A mark belongs to a sky as a record does, and of two the lower stays. A record at or below it "
+    "earns a gold star, and without a mark there’s no gold. If someone has edited a link by hand, "
+    "its mark can’t be checked."
+  </p>
 }
