@@ -78,10 +78,12 @@ pub fn first_same(mine: [Kept], sky: Sky) -> Int? {
   claim if result is some(found) { is_same(mine[found].sky, sky) }
   claim every kept in mine[..result else mine.size] { not is_same(kept.sky, sky) }
 
-  prove every kept in mine { (kept.sky.shape() == sky.shape()) == is_same(kept.sky, sky) } by {
-    shape_tells_skies_apart(kept.sky, sky)
+  shape = sky.shape()
+  for position, kept in mine {
+    is_match = kept.sky.shape() == shape
+    proof shape_tells_skies_apart(kept.sky, sky)
+    if is_match { return position }
   }
 
-  shape = sky.shape()
-  mine.find_where(kept => kept.sky.shape() == shape)
+  none
 }
