@@ -58,6 +58,10 @@ canvas:focus-visible + .keys { display: block }
 .note strong { color: var(--gold) }
 .note p { margin: 0 }
 
+@media (width < 40rem) {
+  .mine :global(.legend) { grid-template-columns: repeat(3, 1.9rem) }
+}
+
 @media (width < 60rem) {
   .night { position: sticky; top: 0; z-index: 2; height: var(--picture-height) }
 }
