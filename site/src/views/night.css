@@ -21,9 +21,10 @@ canvas { position: absolute; width: 100%; height: 100%; outline-offset: -2px }
 
 canvas:focus-visible + .keys { display: block }
 
+/* It sits above the grass, where fallen stars lie. */
 .complaint {
   position: absolute;
-  inset: auto 0.5rem 0.5rem;
+  inset: auto 0.5rem 13%;
   width: fit-content;
   margin: 0 auto;
   padding: 0.45rem 0.8rem;
