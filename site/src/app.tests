@@ -1,5 +1,5 @@
 import test_tabs { css, open_tab }
-import ./helpers { settle }
+import ./helpers { new_sky, settle }
 
 with test_tabs
 
@@ -26,5 +26,13 @@ test "random use never breaks the page" {
   set_time_limit(2m)
   tab = open_tab("/")
   tab.set_frame_rate(4)
+  tab.run_random_steps(60)
+}
+
+test "nor does random use under a sky of my own" {
+  set_time_limit(2m)
+  tab = open_tab("/")
+  tab.set_frame_rate(4)
+  new_sky(tab)
   tab.run_random_steps(60)
 }

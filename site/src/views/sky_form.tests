@@ -155,3 +155,15 @@ test "another tab's edit to the same sky closes my replay, and my Undo doesn't l
   expect tab.is_visible("Another tab has changed this sky, so it stays as it is.")
   expect star_names(other).size == 5 and figures(other, "Haw") == "-2 11 5"
 }
+
+test "another tab's work on a different sky leaves my replay and my Undo alone" {
+  set_time_limit(2m)
+  tab = open_new_sky()
+  fill(tab, "Haw, weight", "5")
+  settle(tab)
+  other = open_new_sky()
+  fill(other, "Name", "Other")
+  expect title(tab) == "Fallen: My sky"
+  tab.click("Undo")
+  expect figures(tab, "Haw") == "-2 11 2" and figures(other, "Haw") == "-2 11 5"
+}
