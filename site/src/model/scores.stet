@@ -60,6 +60,39 @@ pub fn Score.note(edit self, sky: Sky, rules: [Rule], borrowed: Text?) {
   @rules = notation.write(rules)
 }
 
+// The sky `from`, whose score is `left`, has been edited into `to`, whose score this is. If only
+// the ration changed, the record comes along, unless there's already one that's as low.
+pub fn Score.bring_record(edit self, left: Score, from: Sky, to: Sky) {
+  spec earlier = (old self).best(to)
+  claim if from.stars == to.stars
+      and from.ration != to.ration
+      and left.best(from) is some(record)
+      and left.best(to)?.bone == record.bone
+      and (earlier is none or earlier is some(best) and record.bone < best.bone) {
+    @best(to) == record
+  } else {
+    @rules == old @rules
+  }
+
+  claim @mark == old @mark
+
+  // No record is lost or made worse, so going back to a ration finds one that's at least as good.
+  claim if earlier is some(was) { @best(to) is some(now) and now.bone <= was.bone }
+
+  // No figure appears that the player hasn't earned, or that's over the ration.
+  claim if @best(to) is some(now) {
+    (now == earlier or now == left.best(from)) and now.bone <= to.ration
+  }
+
+  if from.stars != to.stars or from.ration == to.ration { return }
+  record = left.best(from) else return
+
+  // Antlers that ran out of bone may grow on under a higher ration, and then the figure is untrue.
+  if left.best(to)?.bone != record.bone { return }
+  if @best(to) is some(best) and best.bone <= record.bone { return }
+  @rules = left.rules
+}
+
 pub fn Score.note_mark(edit self, mark: Int) {
   claim @rules == old @rules
   claim @mark == if old @mark is some(earlier) and earlier < mark { earlier } else { mark }
