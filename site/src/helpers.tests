@@ -79,3 +79,17 @@ pub fn open_with(key: Str, text: Str) -> BrowserTab {
 pub fn open_with_rules(rules: Str) -> BrowserTab {
   open_with("antlers.draft", `{"year":0,"rules":"` + rules + `"}`)
 }
+
+// `kind` is "My antlers" or "A challenge".
+pub fn copy_address(tab: BrowserTab, kind: Str) -> Text {
+  for target in ["Share", "Copy link to {kind}"] { tab.click(target) }
+  "/?{(tab.copied() else "").cut('?').1 else ""}"
+}
+
+pub fn can_challenge(tab: BrowserTab) -> Bool {
+  tab.click("Share")
+  is_ready = tab.is_enabled("Copy link to A challenge")
+  expect tab.has_text(css("dialog"), "This needs a record") == not is_ready
+  tab.press("escape")
+  is_ready
+}

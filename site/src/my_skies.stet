@@ -28,8 +28,13 @@ pub fn add(sky: Sky) -> Text {
   id
 }
 
-// Does nothing if the sky has been deleted.
-pub fn rehang(id: Text, sky: Sky) { @stored.change(id, it => it = sky) }
+// A change of ration brings the record along. Does nothing if the sky has been deleted.
+pub fn rehang(id: Text, sky: Sky) {
+  before = get(id) else return
+  left = score(before)
+  change_score(sky, it => it.bring_record(left, before, sky))
+  @stored.change(id, it => it = sky)
+}
 
 pub fn delete(id: Text) { @stored.remove(id) }
 

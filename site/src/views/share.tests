@@ -1,6 +1,7 @@
 import test_tabs { BrowserTab, css, open_tab }
 import ../helpers {
-  caption, figures, fill, listed_skies, moves, new_sky, pick, settle, tally, title,
+  can_challenge, caption, copy_address, figures, fill, listed_skies, moves, new_sky, pick, settle,
+  tally, title,
 }
 import ../my_skies { anns_sky, open_anns_sky }
 
@@ -71,20 +72,6 @@ test "a damaged link says so" {
   tab = open_tab(each("/?autumn=8&rules=rest", "/?autumn=1&rules=if%20be", "/?rules=rest"))
   expect tab.is_visible("That link is damaged, so here are your own rules.")
   expect moves(tab).size == 5
-}
-
-// `kind` is "My antlers" or "A challenge".
-fn copy_address(tab: BrowserTab, kind: Str) -> Text {
-  for target in ["Share", "Copy link to {kind}"] { tab.click(target) }
-  "/?{(tab.copied() else "").cut('?').1 else ""}"
-}
-
-fn can_challenge(tab: BrowserTab) -> Bool {
-  tab.click("Share")
-  is_ready = tab.is_enabled("Copy link to A challenge")
-  expect tab.has_text(css("dialog"), "This needs a record") == not is_ready
-  tab.press("escape")
-  is_ready
 }
 
 // A link to two stars, of which the second is `across` hands out.
