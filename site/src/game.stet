@@ -43,7 +43,10 @@ pub live sky: Sky? = if @preview is some(dragged) { dragged } else { @saved_sky 
 pub live is_loading = my_skies.is_loading and (@sky_id is not none or links.is_sky_in_address())
 
 live autumn = match @sky {
-  some(mine) => mine.autumn(mark: my_skies.score(mine).mark)
+  some(mine) => {
+    score = my_skies.score(mine)
+    mine.autumn(mark: score.mark, record: score.best(mine)?.bone)
+  }
   none => autumns[@year]
 }
 

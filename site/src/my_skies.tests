@@ -30,6 +30,17 @@ test "holding my sky sets its record, with no gold, and that outlasts a new name
   expect title(tab) == anns_sky and listed_skies(tab) == ["{anns_sky} held on 120"]
 }
 
+test "the caption gives my record, and not the bone that's used by the rules in my editor" {
+  set_time_limit(2m)
+  tab = open_with_rules(fork_text.replace("fork 31", "fork 32"))
+  new_sky(tab)
+  hint = "Drag the stars to hang them where you like."
+  expect caption(tab) == "{hint} Hold the sky, and you can challenge a friend."
+  settle(tab)
+  pick(tab, "Coral")
+  expect caption(tab) == "{hint} Your record is 124. Share it, and challenge a friend."
+}
+
 test "the record goes when a star is reweighed, and Undo brings it back" {
   set_time_limit(2m)
   tab = open_anns_sky()

@@ -1,8 +1,8 @@
 // What becomes of a record when its sky's ration is changed.
-import test_tabs { BrowserTab, css, open_tab }
+import test_tabs { BrowserTab, open_tab }
 import ./helpers {
   can_challenge, caption, copy_address, earlier_entries, fill, listed_skies, moves, new_sky,
-  open_with_rules, pick, settle, tally, title,
+  open_with_rules, pick, settle, tally,
 }
 import ./model/scores { fork_text }
 
@@ -41,6 +41,7 @@ test "my record comes along to a new ration, outlasts a reload, and is a challen
   expect listed_skies(tab) == ["My sky held on 120"]
   tab.reload()
   expect listed_skies(tab) == ["My sky held on 120"] and tally(tab)[0] == "120 of 150"
+  expect caption(tab).ends_with(" Your record is 120. Share it, and challenge a friend.")
   friend = open_tab(copy_address(tab, "A challenge"), browser: "friend")
   expect tally(friend)[0].ends_with(" of 150") and listed_skies(friend) == ["My sky mark 120"]
 }
@@ -114,6 +115,8 @@ test "a mark stays with its ration, and opening a link brings no record" {
   expect listed_skies(tab) == ["Ring held on 120"]
   tab.click("Undo")
   expect listed_skies(tab) == [with_gold]
+  expect caption(tab)
+    == "The mark to match is 120. Hold this sky on that much bone, or less, for a gold star."
   tab.visit(crown_link("mark=120", 160))
   expect listed_skies(tab) == [with_gold, "Ring mark 120"]
 }
@@ -136,7 +139,7 @@ test "borrowed rules that hold a sky have no record to bring" {
   tab = open_tab("/?rules={rules.percent_encode()}#sky={sky.percent_encode()}")
   settle(tab)
   expect caption(tab)
-    == "All 2 stars rest on 36 units of bone. These rules are borrowed, so they set no record."
+    == "Both stars rest on 36 units of bone. These rules are borrowed, so they set no record."
   set_ration(tab, 50)
   expect tally(tab)[0] == "36 of 50" and listed_skies(tab) == ["Twins"]
 }

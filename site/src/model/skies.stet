@@ -149,8 +149,9 @@ pub fn copy_of(autumn: Autumn) -> Sky {
   Sky("My sky", autumn.ration, stars) catch _ { panic("every sky that's played keeps the limits") }
 }
 
-// The sky as it's played. `mark` is the bone that a challenge has set the player to match.
-pub fn Sky.autumn(self, mark: Int? = none) -> Autumn {
+// The sky as it's played. `mark` is the bone that a challenge has set the player to match, and
+// `record` is the least that they've held it on.
+pub fn Sky.autumn(self, mark: Int? = none, record: Int? = none) -> Autumn {
   claim result.ration == @ration and result.stars.size == @stars.size
   claim every index, star in result.stars {
     hung = @stars[index]
@@ -165,11 +166,12 @@ pub fn Sky.autumn(self, mark: Int? = none) -> Autumn {
     result.is_thrifty(bone) == (mark is some(most) and bone <= most)
   }
 
-  tale = match mark {
-    some(bone) =>
+  hint = "Drag the stars to hang them where you like."
+  tale = match (mark, record) {
+    (some(bone), _) =>
       "The mark to match is {bone}. Hold this sky on that much bone, or less, for a gold star."
-    none =>
-      "Drag the stars to hang them where you like. Hold the sky, and you can challenge a friend."
+    (none, some(bone)) => "{hint} Your record is {bone}. Share it, and challenge a friend."
+    (none, none) => "{hint} Hold the sky, and you can challenge a friend."
   }
 
   Autumn {

@@ -100,7 +100,8 @@ fn tell_ending(trial: Trial, is_borrowed: Bool) -> Text {
       praise(trial)
     }
 
-    return "All {star_count} stars rest on {trial.bone_used()} units of bone. {award}"
+    every_star = if star_count == 2 { "Both stars" } else { "All {star_count} stars" }
+    return "{every_star} rest on {trial.bone_used()} units of bone. {award}"
   }
 
   fallen = star_count - trial.last_stage().held_count()

@@ -148,7 +148,7 @@ test "a sky of the player's earns gold at its mark or below, and never without o
     (37, "That meets the mark of 37, and earns a gold star."),
   )
   expect caption(Trial(twins().autumn(mark: mark), twin_rules), :ending).text
-    == "All 2 stars rest on 36 units of bone. {praise}"
+    == "Both stars rest on 36 units of bone. {praise}"
 }
 
 // This measures the antlers as they grew, and doesn't look at the collapse.

@@ -293,7 +293,7 @@ test "two stars of mine share a tip, where both can be read, until one is a ston
   }
 
   settle(tab)
-  expect title(tab) == "Held: My sky" and caption(tab).starts_with("All 2 stars rest on 36 units")
+  expect title(tab) == "Held: My sky" and caption(tab).starts_with("Both stars rest on 36 units")
   expect note_at(tab, 4.6, 4.5) == ["Castor, 4 stones", "Resting on a tip"]
   expect note_at(tab, 4.6, 5.3) == ["Pollux, 2 stones", "Resting on a tip"]
   beam = note_at(tab, 0.79, 0.32)
