@@ -94,8 +94,19 @@ view OwnSkies() {
   <p>
     "Two skies are the same if they have the same ration, and the same places and weights in the "
     "same order. Names don’t count. Your record shows in My skies, and as My best under Patterns, "
-    "for any sky of yours that’s the same. So it goes when you change the sky, and returns when you "
-    "change it back. The autumns’ records are separate."
+    "for any sky of yours that’s the same. So it goes when you change the stars, and returns when "
+    "you change them back. The autumns’ records are separate."
+  </p>
+  <p>
+    "When you change only the ration, by its field, Undo or Redo, your record comes along with the "
+    "same figure, if that’s no more than the new ration. The ration that you leave keeps it too, "
+    "and if the new one has a record, the lower stays. No other edit brings a record along, and nor "
+    "does opening a link."
+  </p>
+  <p>
+    "If your record’s antlers were still growing when the bone ran out, it stays behind when you "
+    "raise the ration, since more bone would grow other antlers. Let the sky settle on those to set "
+    "a new record."
   </p>
   <p>
     "Share has two links to your sky. My antlers carries your rules, which are only borrowed, and "
@@ -104,8 +115,8 @@ view OwnSkies() {
     "oldest there that’s the same."
   </p>
   <p>
-    "A mark belongs to a sky as a record does, and of two the lower stays. A record at or below it "
-    "earns a gold star, and without a mark there’s no gold. If someone has edited a link by hand, "
-    "its mark can’t be checked."
+    "A mark belongs to any sky that’s the same, so it stays with the ration that your friend set. "
+    "Of two marks the lower stays. A record at or below it earns a gold star, and without a mark "
+    "there’s no gold. If someone has edited a link by hand, its mark can’t be checked."
   </p>
 }
