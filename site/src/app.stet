@@ -14,8 +14,9 @@ import ./views/share { Share }
 import ./views/sky_list { SkyList }
 import ./views/years { Years }
 
-// Nothing else on the page can write over the draft or the autumns' records. The player's skies are
-// files, which `storage.records` saves by itself.
+// Nothing else on the page can write over the draft or the autumns' records. Files are let off
+// here, since `storage.records` saves them from code that a claim can't name. Instead, package.stet
+// lets only my_skies write a file.
 claim never uses Storage.set except [
   saved.keep_draft,
   saved.remove_entry,
@@ -23,6 +24,19 @@ claim never uses Storage.set except [
   saved.note_held,
   my_skies.keep_shown,
   Storage.set_file,
+]
+
+// Each of that module's writes to a sky, a record or a mark is made only for the job that needs it.
+claim never uses my_skies.add except [game.start_sky, game.receive]
+claim never uses my_skies.rehang except [game.edit_sky, game.retrace]
+claim never uses my_skies.delete except [game.delete_sky]
+claim never uses my_skies.note_held except [game.note_outcome]
+claim never uses my_skies.note_mark except [game.receive]
+
+claim never uses my_skies.change_score except [
+  my_skies.rehang,
+  my_skies.note_held,
+  my_skies.note_mark,
 ]
 
 claim before my_skies.delete(_) { dialog.confirm returned true }

@@ -93,3 +93,11 @@ pub fn can_challenge(tab: BrowserTab) -> Bool {
   tab.press("escape")
   is_ready
 }
+
+// A link to a sky called Ring, with the Crown's stars. `offer` is its mark or its rules.
+pub fn crown_link(offer: Str, ration: Int) -> Text {
+  stars = `["Ember",-8,10,2],["Rowan",-5,13,1],["Haw",-2,11,2],["Sloe",2,11,2],`
+    + `["Bramble",5,13,1],["Cinder",8,10,2]`
+  sky = `["Ring",RATION,[STARS]]`.replace("RATION", "{ration}").replace("STARS", stars)
+  "/?{offer}#sky={sky.percent_encode()}"
+}

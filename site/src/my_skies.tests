@@ -1,8 +1,10 @@
 import test_tabs { BrowserTab, css, open_tab }
 import ./helpers {
-  caption, figures, fill, listed_skies, new_sky, open_with_rules, pick, settle, tally, title,
+  caption, copy_address, crown_link, figures, fill, listed_skies, new_sky, open_with_rules, pick,
+  settle, tally, title,
 }
 import ./model/scores { fork_text }
+import ./model/skies { crown }
 
 with test_tabs
 
@@ -114,4 +116,47 @@ test "the record shows in the list on a phone" {
   tab.click("My skies")
   bone = tab.bounding_box(css(".entry .award small"))
   expect bone.width > 10.0 and bone.x + bone.width < 360.0
+}
+
+// The compiler keeps other modules from writing these files, but can't tell this module's own
+// functions apart. So this uses all of them, and watches a sky and a score that none should change.
+test "nothing but its own edits and outcomes writes over a sky, its record or its mark" {
+  set_time_limit(4m)
+  tab = open_with_rules(fork_text)
+  tab.visit(crown_link("mark=130", 200))
+  settle(tab)
+  expect listed_skies(tab) == ["Ring mark 130 held thriftily on 120"]
+  id = (tab.stored(:local, "antlers.shown") else "").replace(`"`, "")
+  keys: List<Text> = ["antlers.skies/{id}", "antlers.scores/{crown().shape()}"]
+  before = keys.map(key => tab.stored_file(key)?.text())
+  expect before.all(text => text is not none)
+
+  // Under that sky, and under an autumn.
+  for place in ["Rules", "Crown"] {
+    tab.click(place)
+    pick(tab, "Coral")
+    settle(tab)
+    for target in ["Delete rule 1", "Undo", "Redo", "Share", "Close", "How to play", "Close"] {
+      tab.click(target)
+    }
+
+    expect keys.map(key => tab.stored_file(key)?.text()) == before
+  }
+
+  // Under other skies, from their making to their deleting.
+  new_sky(tab)
+  pick(tab, "My best for this sky")
+  for (field, typed) in [("Name", "Other"), ("Ration", "150"), ("Cinder, weight", "1")] {
+    fill(tab, field, typed)
+  }
+
+  for target in ["Undo", "Redo"] { tab.click(target) }
+  settle(tab)
+  expect listed_skies(tab)[1] == "Other held on 120"
+  tab.visit(copy_address(tab, "My antlers"))
+  for target in ["My skies", "Delete Other", "Delete"] { tab.click(target) }
+  tab.visit(crown_link("mark=50", 160))
+  tab.reload()
+  expect listed_skies(tab) == ["Ring mark 130 held thriftily on 120", "Ring mark 50"]
+  expect keys.map(key => tab.stored_file(key)?.text()) == before
 }

@@ -1,8 +1,8 @@
 // What becomes of a record when its sky's ration is changed.
 import test_tabs { BrowserTab, open_tab }
 import ./helpers {
-  can_challenge, caption, copy_address, earlier_entries, fill, listed_skies, moves, new_sky,
-  open_with_rules, pick, settle, tally,
+  can_challenge, caption, copy_address, crown_link, earlier_entries, fill, listed_skies, moves,
+  new_sky, open_with_rules, pick, settle, tally,
 }
 import ./model/scores { fork_text }
 
@@ -25,13 +25,6 @@ fn watch_fork(tab: BrowserTab, angle: Int) {
   tab.click("Rules")
   tab.type("Rule 3, move, amount", "{angle}")
   settle(tab)
-}
-
-fn crown_link(offer: Str, ration: Int) -> Text {
-  stars = `["Ember",-8,10,2],["Rowan",-5,13,1],["Haw",-2,11,2],["Sloe",2,11,2],`
-    + `["Bramble",5,13,1],["Cinder",8,10,2]`
-  sky = `["Ring",RATION,[STARS]]`.replace("RATION", "{ration}").replace("STARS", stars)
-  "/?{offer}#sky={sky.percent_encode()}"
 }
 
 test "my record comes along to a new ration, outlasts a reload, and is a challenge's mark" {
