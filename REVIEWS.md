@@ -67,3 +67,64 @@ Each case starts with nothing saved.
   fractional numbers in the ration.
 - Leaving a half-typed field for another control, the Undo key under a dialog, a double click on an
   entry's bin, dropping a star outside the picture, and Back between two skies with the same rules.
+
+## 2027-01-09, a second look, at 78957c5
+
+The code hasn't changed since the review above, so I didn't try its bugs again. I ran the built site
+in Chromium, and looked mostly at phones, half-typed fields and storage. The phones were emulated,
+with touch events, and I had no real one. Each case starts with nothing saved.
+
+### Bugs, worst first
+
+**4. On a phone, scrolling through the rules can change them, and saves that.**
+
+- Input: at 390 × 844, write the fork rules. Put a finger on the fork's slider, four fifths of the
+  way along, and swipe straight up to scroll. The sliders take nearly half of the screen's width.
+- Right: the page scrolls, and the rules stay as they are. The finger never moved sideways.
+- Seen: the page scrolls, and the fork goes from 31° to 75°, with no notice. The bone used goes from
+  120 to 196, and that outlasts a reload. Undo doesn't always mend it: set the fork to 32° and then
+  swipe, and Undo gives 31°, and Redo 75°.
+- It also makes a friend's rules the player's. With a record of 194 on the Crown, I opened a link to
+  the fork rules, scrolled from near the left end of the last slider, and watched. The record became
+  144, where borrowed rules should set none.
+- A slider on a bare page does the same in this Chromium, so other browsers may differ.
+
+**5. After typing in a sky's field, the next drag of a star does nothing.**
+
+- Input: My skies, New sky. Type 150 as the ration, and don't press Enter. With the mouse, drag Ember
+  three hands down.
+- Right: the ration is 150, and Ember is 7 up, as it is if Enter is pressed first.
+- Seen: the ration is 150, but Ember is still 10 up, and no reason is given. A second drag works.
+  Typing the sky's name does the same.
+
+**6. On a phone that's held sideways, the picture's edges keep old paint.** This is only its look.
+
+- Input: at 844 × 390, let the Crown settle on the starting rules, and skip to the end.
+- Right: the scene fills the picture, and the ruler goes when the replay starts.
+- Seen: about 30 pixels on each side are bare, and the page's text shows through them as it scrolls.
+  Most of the ruler stays, with "14 hands" cut to "nds". If the replay is left to play, the zoom
+  leaves streaks there, which stay after the sky is lifted.
+
+### For the owner to decide
+
+- **A tap that slips a little moves a star.** A tap is how a phone shows a star's figures, but half
+  a hand counts as a drag. A slip of 8 pixels was enough at 390 × 844, 6 at 360 × 640, and 4 at
+  844 × 390. Chromium counted each of those as a tap. Ember went from 10 up to 9, with no notice, and
+  after a reload its sky showed no mark, record or gold. Unlike bug 1, this needs no replay.
+- **The entry that two tabs can drop from Patterns can go with one tab, too.** Write the fork rules,
+  open a link to other rules in that tab, and move a slider, which sets the fork rules aside. Press
+  Back, and move a slider. Their entry is gone. README.md names this gap only for two tabs.
+- **An autumn's link that's cut short can open as other rules, with no warning.** Without its last
+  character, a link to the fork rules opens with `seek 1`. A sky's link that's cut is refused.
+
+### Tried, with nothing found
+
+- About 14,700 random clicks, double clicks, drags and keys, with Undo and other keys in mid-drag.
+  Nothing panicked, and the sliders, their figures, the ration and the saved rules kept in step.
+- Records and marks after Back to a cached page, a tab that was frozen while another changed its
+  sky, a restart of the browser, and a browser that blocks all storage.
+- A challenge cut at 62 places, and links with huge numbers, broken escapes or a line break in a name.
+- The ration's spin buttons, held and let go outside the field, the wheel over it, the Undo key while
+  typing, and getting from a sky of one's own to the autumns by Tab.
+- Twelve stars of 9 stones on a ration of 400, under seven sets of rules with up to 11 cracks. The
+  replay kept to about 60 frames a second.
