@@ -80,6 +80,18 @@ pub fn open_with_rules(rules: Str) -> BrowserTab {
   open_with("antlers.draft", `{"year":0,"rules":"` + rules + `"}`)
 }
 
+// A blank tab on a phone.
+pub fn open_phone(width: Int = 390, height: Int = 844) -> BrowserTab {
+  tab = open_blank_tab()
+  tab.add_touch_screen()
+  tab.resize(width, height)
+  tab
+}
+
+pub fn link_to(autumn: Int, rules: Str) -> Text {
+  "/?autumn={autumn}&rules={rules.percent_encode()}"
+}
+
 // `kind` is "My antlers" or "A challenge".
 pub fn copy_address(tab: BrowserTab, kind: Str) -> Text {
   for target in ["Share", "Copy link to {kind}"] { tab.click(target) }

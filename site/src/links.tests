@@ -1,13 +1,11 @@
 import test_tabs { BrowserTab, css, open_blank_tab, open_tab }
-import ./helpers { caption, earlier_entries, pick, settle, tally, title }
+import ./helpers { caption, earlier_entries, link_to, pick, settle, tally, title }
 
 with test_tabs
 
 // These hold the Crown on 120, which is thrifty.
 const friends_rules = "if perch then rest, if beam and thinner 4 then thicken, "
   + "if longer 5 and fewer 2 then fork 31, seek 10"
-
-fn link_to(autumn: Int, rules: Str) -> Text { "/?autumn={autumn}&rules={rules.percent_encode()}" }
 
 fn awards(tab: BrowserTab) -> List<Text> { tab.texts(css(".award")) }
 

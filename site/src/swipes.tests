@@ -1,0 +1,62 @@
+// What a finger does to the page, on a phone.
+import test_tabs { BrowserTab, css }
+import ./helpers { caption, link_to, open_phone, settle, tally, title }
+import ./model/scores { fork_text }
+
+with test_tabs
+
+const fork = "Rule 3, move, amount"
+
+fn open_my_forks() -> BrowserTab {
+  tab = open_phone()
+  tab.store(:local, "antlers.draft", `{"year":0,"rules":"` + fork_text + `"}`)
+  tab.visit("/")
+  tab
+}
+
+fn scrolled(tab: BrowserTab) -> F64 { -tab.bounding_box(css("html")).y }
+
+// Scrolls until the target is this far down the screen, or as near as it can get.
+fn bring(tab: BrowserTab, target: Str, down: F64) {
+  tab.scroll_by(css("canvas"), 0.0, tab.bounding_box(target).y - down)
+}
+
+// Puts a finger this share of the way along the target, moves it, and lifts it. Returns how far the
+// page scrolled.
+fn swipe(tab: BrowserTab, target: Str, share: F64, across: F64, down: F64) -> F64 {
+  bring(tab, target, 790.0)
+  box = tab.bounding_box(target)
+  (x, y, before) = (share * box.width, box.height / 2.0, scrolled(tab))
+  tab.finger_down(target, x, y)
+  if across != 0.0 or down != 0.0 { tab.finger_move(target, x + across, y + down) }
+  tab.finger_up()
+  scrolled(tab) - before
+}
+
+test "a swipe up from a slider scrolls, and leaves my rules and Undo alone" {
+  set_time_limit(2m)
+  tab = open_my_forks()
+  expect swipe(tab, fork, 0.8, 0.0, -150.0) > 100.0
+  expect tab.value(fork) == "31" and tally(tab)[0] == "120 of 200" and tab.is_disabled("Undo")
+  tab.type(fork, "32")
+  expect swipe(tab, fork, 0.8, 0.0, -150.0) > 100.0
+  expect tab.value(fork) == "32" and tally(tab)[0] == "124 of 200"
+  tab.click("Undo")
+  expect tab.value(fork) == "31"
+  tab.click("Redo")
+  tab.reload()
+  expect tab.value(fork) == "32"
+}
+
+test "scrolling through a friend's rules leaves them borrowed, and a sideways drag still slides" {
+  set_time_limit(2m)
+  tab = open_phone()
+  tab.visit(link_to(1, fork_text))
+  expect swipe(tab, "Rule 4, move, amount", 0.05, 0.0, -150.0) > 0.0
+  settle(tab)
+  expect title(tab) == "The Crown is held" and tab.count(css(".award")) == 0
+  expect caption(tab).starts_with("All 6 stars rest on 120 units of bone. These rules are borrowed")
+  tab.click("Lift the sky")
+  _ = swipe(tab, fork, 0.3, 130.0, 0.0)
+  expect tab.value(fork) == "90"
+}
