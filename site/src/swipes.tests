@@ -1,6 +1,7 @@
 // What a finger does to the page, on a phone.
+import random
 import test_tabs { BrowserTab, css }
-import ./helpers { caption, link_to, open_phone, settle, tally, title }
+import ./helpers { caption, link_to, new_sky, open_phone, settle, tally, title }
 import ./model/scores { fork_text }
 
 with test_tabs
@@ -16,15 +17,13 @@ fn open_my_forks() -> BrowserTab {
 
 fn scrolled(tab: BrowserTab) -> F64 { -tab.bounding_box(css("html")).y }
 
-// Scrolls until the target is this far down the screen, or as near as it can get.
-fn bring(tab: BrowserTab, target: Str, down: F64) {
-  tab.scroll_by(css("canvas"), 0.0, tab.bounding_box(target).y - down)
-}
+// Scrolls until this height on the page is near the foot of the screen, or as near as it can get.
+fn bring(tab: BrowserTab, y: F64) { tab.scroll_by(css("canvas"), 0.0, y - scrolled(tab) - 750.0) }
 
 // Puts a finger this share of the way along the target, moves it, and lifts it. Returns how far the
 // page scrolled.
 fn swipe(tab: BrowserTab, target: Str, share: F64, across: F64, down: F64) -> F64 {
-  bring(tab, target, 790.0)
+  bring(tab, scrolled(tab) + tab.bounding_box(target).y)
   box = tab.bounding_box(target)
   (x, y, before) = (share * box.width, box.height / 2.0, scrolled(tab))
   tab.finger_down(target, x, y)
@@ -59,4 +58,35 @@ test "scrolling through a friend's rules leaves them borrowed, and a sideways dr
   tab.click("Lift the sky")
   _ = swipe(tab, fork, 0.3, 130.0, 0.0)
   expect tab.value(fork) == "90"
+}
+
+// All that the page shows and all that it has saved.
+fn everything(tab: BrowserTab) -> List<Text> {
+  [tab.screen()] + tab.stored_keys(:local).map(key => tab.stored(:local, key) else "")
+}
+
+// This finds the controls for itself, so it also covers any that are added later.
+test "a swipe up or down only scrolls, wherever it starts" {
+  set_time_limit(4m)
+  tab = open_my_forks()
+  part = each("Rules", "Stars")
+  new_sky(tab)
+  for target in [part, "Let the sky settle", "Pause"] { tab.click(target) }
+  before = everything(tab)
+  var rng = random.new(1)
+  top = scrolled(tab)
+  for box in tab.bounding_boxes(css("canvas, input, select, button")) {
+    // These are measured from the top of the page. The last autumns are off its side.
+    (x, y) = (box.x + (0.1 + 0.8 * rng.float()) * box.width, top + box.y + 0.6 * box.height)
+    if x >= 390.0 { continue }
+    bring(tab, y)
+    from = scrolled(tab)
+
+    // It goes a way that the page has room to, stays on the screen, and may slant by almost 45°.
+    down = if from > 0.0 { min(80.0, from + 843.0 - y) } else { -min(80.0, y) }
+    tab.finger_down(css("html"), x, y)
+    tab.finger_move(css("html"), (x + (1.8 * rng.float() - 0.9) * down).clamp(0.0, 389.0), y + down)
+    tab.finger_up()
+    expect scrolled(tab) != from and everything(tab) == before
+  }
 }
