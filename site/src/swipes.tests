@@ -1,7 +1,9 @@
 // What a finger does to the page, on a phone.
 import random
-import test_tabs { BrowserTab, css }
-import ./helpers { caption, link_to, new_sky, open_phone, settle, tally, title }
+import test_tabs { BrowserTab, css, wait }
+import ./helpers {
+  caption, figures, link_to, moves, new_sky, open_phone, pixel, settle, tally, title,
+}
 import ./model/scores { fork_text }
 
 with test_tabs
@@ -58,6 +60,67 @@ test "scrolling through a friend's rules leaves them borrowed, and a sideways dr
   tab.click("Lift the sky")
   _ = swipe(tab, fork, 0.3, 130.0, 0.0)
   expect tab.value(fork) == "90"
+}
+
+test "a slanting swipe scrolls if it's more up than sideways, and otherwise slides" {
+  set_time_limit(2m)
+  tab = open_my_forks()
+  expect swipe(tab, fork, 0.8, -55.0, -60.0) > 0.0 and tab.value(fork) == "31"
+  expect swipe(tab, fork, 0.8, -60.0, -55.0) == 0.0 and tab.value(fork) == "44"
+  tab.click("Undo")
+  expect tab.value(fork) == "31" and tab.is_disabled("Undo")
+}
+
+test "a slider stays put under a finger until that taps it, and the keys and the mouse still work" {
+  set_time_limit(2m)
+  tab = open_my_forks()
+  _ = swipe(tab, fork, 0.8, 0.0, -150.0)
+  box = tab.bounding_box(fork)
+  for is_interrupted in [true, false] {
+    tab.finger_down(fork, 0.8 * box.width, 10.0)
+    tab.finger_move(fork, 0.8 * box.width, 18.0)
+    expect tab.value(fork) == "31"
+    if is_interrupted { tab.cancel_touch() } else { tab.finger_up() }
+  }
+
+  expect tab.value(fork) == "75"
+  tab.press_in(fork, "left")
+  expect tab.value(fork) == "74"
+  tab.point_at(fork, box.width - 1.0, 10.0)
+  tab.pointer_down()
+  expect tab.texts(css(".amount")).has("90°")
+}
+
+test "a finger still moves a rule, by resting on its handle or by tapping it and then a place" {
+  set_time_limit(2m)
+  tab = open_my_forks()
+  handle = "Move thicken"
+  bring(tab, scrolled(tab) + tab.bounding_box(handle).y)
+  tab.finger_down(handle, 10.0, 10.0)
+  wait(400ms)
+  tab.finger_move(handle, 10.0, -190.0)
+  tab.finger_up()
+  wait(1s)
+  expect moves(tab) == ["thicken", "rest", "fork", "seek"]
+  for target in ["Move rest", handle] { tab.tap(target) }
+  expect moves(tab) == ["rest", "thicken", "fork", "seek"]
+}
+
+test "a finger on a star drags it and doesn't scroll, and a pinch there moves no star" {
+  set_time_limit(2m)
+  tab = open_my_forks()
+  new_sky(tab)
+  (x, y) = pixel(tab, -8.0, 10.0)
+  tab.finger_down(css("canvas"), x, y)
+  tab.finger_move(css("canvas"), x, pixel(tab, -8.0, 13.0).1)
+  tab.finger_up()
+  expect figures(tab, "Ember") == "-8 13 2" and scrolled(tab) == 0.0
+  tab.press("control+z")
+  tab.finger_down(css("canvas"), x, y)
+  tab.finger_down(css("canvas"), x + 100.0, y - 40.0, finger: 2)
+  tab.finger_move(css("canvas"), x - 20.0, y + 80.0)
+  for finger in [1, 2] { tab.finger_up(finger: finger) }
+  expect figures(tab, "Ember") == "-8 10 2"
 }
 
 // All that the page shows and all that it has saved.

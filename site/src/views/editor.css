@@ -30,6 +30,9 @@
 
 .rules :global(li:is(:hover, :focus-within)) { border-color: #5a5f9a }
 
+/* A swipe scrolls even from a rule's handle. See handles.stet. */
+.rules :global(.sortable-handle) { touch-action: auto }
+
 footer { display: flex; flex-wrap: wrap; gap: 0.4rem; padding: 0.6rem 1rem; border-top: 1px solid var(--line) }
 
 .entry { display: grid; grid-template-columns: minmax(0, 1fr) auto; gap: 0.5rem }

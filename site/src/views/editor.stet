@@ -9,6 +9,7 @@ import ../model/patterns { answers, patterns }
 import ../model/rules { Rule, max_rules }
 import ../my_skies
 import ../saved
+import ./handles
 import ./rule_card { RuleCard }
 import ./sky_form { SkyForm }
 
@@ -86,7 +87,7 @@ pub view Editor() {
 }
 
 view Rules() {
-  <div class="rules" tabindex="-1">
+  <div class="rules" tabindex="-1" on.mount={handles.let_swipes_pass()}>
     <p class="muted">"In each round, every tip follows the first rule that fits it."</p>
     <Sortable
       items={game.rules}

@@ -23,7 +23,7 @@ p { margin: 0; max-width: 46rem; font-size: 0.92rem; line-height: 1.4 }
 .caption:has(+ .controls) { grid-column: 1 / -1 }
 .controls { display: flex; align-items: center; gap: 0.15rem }
 .scrubber { position: relative; flex: 1; display: flex; margin-inline-start: 0.5rem }
-.scrubber input { position: relative; width: 100%; margin: 0 }
+.scrubber :global(input) { position: relative; width: 100%; margin: 0 }
 
 /* A red tick marks each crack. */
 .scrubber i { position: absolute; top: 50%; width: 2px; height: 1rem; translate: -50% -50%; background: var(--ember) }

@@ -5,6 +5,7 @@ import ../model/autumns { autumns }
 import ../playback
 import ../replay/story { Caption }
 import ../saved
+import ./slider { Slider }
 
 // The scrubber has this many positions.
 const scrubber_steps = 400
@@ -96,14 +97,13 @@ view Controls(time: F64) {
       for index, chapter in playback.timeline.chapters key index {
         if chapter.event is :falling(_) { <i style.left="{100.0 * chapter.start / @length}%"></i> }
       }
-      <input
-        type="range"
+      <Slider
         aria-label="Replay position"
         aria-valuetext={@caption.title}
         min="0"
         max={scrubber_steps}
-        value={(time / @length * F64(scrubber_steps)).round().to_int_clamped()}
-        on.input={playback.seek(F64(value) / F64(scrubber_steps) * @length)}
+        position={(time / @length * F64(scrubber_steps)).round().to_int_clamped()}
+        on.slide={playback.seek(F64(value) / F64(scrubber_steps) * @length)}
       />
     </div>
   </div>

@@ -1,8 +1,6 @@
 .night { position: relative; overflow: hidden }
 canvas { position: absolute; width: 100%; height: 100%; outline-offset: -2px }
 
-/* Under the player's own sky, a finger drags stars and doesn't scroll. */
-.mine canvas { touch-action: pinch-zoom }
 .mine canvas.over-star { cursor: grab }
 .mine canvas.dragging { cursor: grabbing }
 

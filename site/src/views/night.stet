@@ -88,6 +88,12 @@ fn drag_to(event: PointerEvent) -> Edit? {
   if edit @grip is some(held) and held.pointer == event.id { held.drag_to(place) } else { none }
 }
 
+// A finger that has hold of a star doesn't scroll the page, though two may still pinch it.
+fn hold_page_still(handle: EventHandle) {
+  touch = browser.event_of(handle)?.as<TouchEvent>() else return
+  if @grip is not none and touch.touches.size == 1 { touch.prevent_default() }
+}
+
 fn let_go() {
   @grip = none
   game.end_preview()
@@ -149,6 +155,7 @@ pub view Night() {
       on.pointerdown={press(event)}
       on.pointermove={move(event)}
       on.pointerup={release(event)}
+      on.touchmove={hold_page_still(event.handle)}
       on.pointerleave={if not event.touch { @asking = none }}
       on.pointercancel={
         @asking = none

@@ -3,6 +3,7 @@ import icons { Icon }
 import ../game
 import ../model/rules { Action, Condition, Move, Rule, Scale, Test, Unit, max_conditions }
 import ./night { spotlight }
+import ./slider { Slider }
 
 pub view RuleCard(rule: Rule, number: Int) {
   live name = "Rule {number}"
@@ -107,15 +108,14 @@ view ActionLine(name: Str, word: Str, action: Action, on.change: Action, on.slid
 
 view Amount(name: Str, scale: Scale, amount: Int, on.slide: Int) {
   if not scale.is_adjustable() { return }
-  <input
-    type="range"
+  <Slider
     key={scale}
     aria-label="{name}, amount"
     aria-valuetext={measure(amount, scale.unit)}
     min={scale.low}
     max={scale.high}
-    value={amount}
-    on.input={if scale.has(value) { on.slide(value) }}
+    position={amount}
+    on.slide={if scale.has(value) { on.slide(value) }}
   />
   <span class="amount">{measure(amount, scale.unit)}</span>
 }
