@@ -1,5 +1,8 @@
 import test_tabs { BrowserTab, css, open_blank_tab, open_tab }
-import ./helpers { caption, earlier_entries, link_to, pick, settle, tally, title }
+import ./helpers {
+  can_challenge, caption, crown_link, earlier_entries, link_to, listed_skies, open_with_rules, pick,
+  settle, tally, title,
+}
 
 with test_tabs
 
@@ -103,4 +106,39 @@ test "rules that are borrowed in one tab can be my own in another" {
   watching.visit(link_to(1, friends_rules))
   settle(watching)
   expect caption(watching).ends_with("earns a gold star.")
+}
+
+const borrowed_ending =
+  "All 6 stars rest on 120 units of bone. These rules are borrowed, so they set no record."
+
+// This saves the rules on show, and takes their link out of the address.
+fn edit_and_undo(tab: BrowserTab) {
+  for step in ["Delete rule 1", "Undo"] { tab.click(step) }
+}
+
+// These load the page again at Back. test/cached_back.py has it come from the browser's cache.
+test "after Back, a friend's rules are still borrowed, and my record stays" {
+  set_time_limit(2m)
+  tab = open_with_rules(friends_rules.replace("fork 31", "fork 32"))
+  settle(tab)
+  tab.visit(link_to(1, friends_rules))
+  if each(false, true) { edit_and_undo(tab) }
+  tab.visit(link_to(2, "extend"))
+  tab.back()
+  settle(tab)
+  expect caption(tab) == borrowed_ending
+  tab.reload()
+  expect awards(tab) == ["held on 124"]
+  pick(tab, "My best for this autumn")
+  expect tab.value("Rule 3, move, amount") == "32"
+}
+
+test "after Back, the rules of a link to a sky are still borrowed" {
+  set_time_limit(2m)
+  tab = open_tab(crown_link("rules={friends_rules.percent_encode()}", 200))
+  tab.visit(crown_link("rules=extend", 190).replace("Ring", "Hoop"))
+  tab.back()
+  settle(tab)
+  expect title(tab) == "Held: Ring" and caption(tab) == borrowed_ending
+  expect listed_skies(tab) == ["Ring", "Hoop"] and not can_challenge(tab)
 }
