@@ -1,3 +1,4 @@
+import random
 import test_tabs { BrowserTab, css, open_blank_tab, open_tab }
 import ./helpers {
   can_challenge, caption, crown_link, earlier_entries, link_to, listed_skies, open_with_rules, pick,
@@ -141,4 +142,69 @@ test "after Back, the rules of a link to a sky are still borrowed" {
   settle(tab)
   expect title(tab) == "Held: Ring" and caption(tab) == borrowed_ending
   expect listed_skies(tab) == ["Ring", "Hoop"] and not can_challenge(tab)
+}
+
+// A page of the tab's history, with the fork that it opened on, and whether that was borrowed.
+data Visited { angle: Text, is_borrowed: Bool, has_rules: Bool }
+
+fn forking(angle: Int) -> Text { friends_rules.replace("fork 31", "fork {angle}") }
+
+// Rules that are called borrowed leave every record alone.
+fn watch(tab: BrowserTab) -> Bool {
+  before = awards(tab) + listed_skies(tab)
+  settle(tab)
+  is_borrowed = caption(tab).contains("borrowed")
+  expect not is_borrowed or awards(tab) + listed_skies(tab) == before
+  tab.click("Lift the sky")
+  is_borrowed
+}
+
+test "however I wander through a tab's history, rules that were borrowed on a page still are" {
+  set_time_limit(4m)
+  var rng = random.new(each(1..=4))
+  tab = open_with_rules(forking(32))
+  fork = "Rule 3, move, amount"
+  var pages = [Visited { angle: "32", is_borrowed: false, has_rules: false }].list(), at = 0
+  for turn in 0..16 {
+    angle = 31 + rng.below(2)
+    choice = if turn < 2 { 0 } else { rng.below(7) }
+    if choice <= 1 {
+      // No two have the same address, since that would add no page.
+      has_rules = rng.below(4) > 0
+      offer = if has_rules { "rules={forking(angle).percent_encode()}" } else { "mark=120" }
+      is_saved = (tab.stored(:local, "antlers.draft") else "").contains(forking(angle))
+      if has_rules and rng.below(3) == 0 {
+        tab.visit("/?autumn=1&{offer}&turn={turn}")
+      } else {
+        tab.visit(crown_link(offer, 200 + turn))
+      }
+
+      opened = Visited { angle: tab.value(fork), is_borrowed: watch(tab), has_rules }
+      expect not has_rules or opened.is_borrowed == not is_saved
+      (pages, at) = (pages[..at + 1] + [opened], at + 1)
+      if rng.below(2) == 0 { edit_and_undo(tab) }
+      continue
+    }
+
+    // Another tab may have saved either fork meanwhile.
+    if rng.below(2) == 0 {
+      tab.store(:local, "antlers.draft", `{"year":0,"rules":"` + forking(angle) + `"}`)
+    }
+
+    if choice <= 4 and at > 0 {
+      tab.back()
+      at -= 1
+    } else if choice <= 5 and at + 1 < pages.size {
+      tab.forward()
+      at += 1
+    } else {
+      tab.reload()
+    }
+
+    // And those of my own link are still mine.
+    page = pages[at]
+    if tab.value(fork) == page.angle and (page.is_borrowed or page.has_rules) {
+      expect watch(tab) == page.is_borrowed
+    }
+  }
 }
