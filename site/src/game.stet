@@ -53,12 +53,21 @@ live autumn = match @sky {
 pub live trial = Trial(@autumn, @rules)
 pub live is_borrowed = saved.is_borrowed(@rules)
 
+// Back and Forward may return to a page without loading it again.
+task follow_history {
+  var is_new = links.was_just_opened()
+  loop {
+    saved.borrow(links.page_key(), links.rules_in_address(), is_new)
+    is_new = false
+    await Window.wait_for(["pageshow", "popstate"])
+  }
+}
+
 // A link's rules aren't saved until the player changes them, and Undo goes back to their own.
 task open_link {
   if links.from_address() is some(shared) {
     @year = shared.year
     @sky_id = none
-    saved.borrow(shared.rules)
     swap_in(shared.rules)
   } else if links.is_in_address() and not links.is_sky_in_address() {
     warn_of_damage()
@@ -84,10 +93,7 @@ fn receive(link: SkyLink) {
   claim my_skies.rehang never called and my_skies.delete never called
 
   match link.offer {
-    :antlers(theirs) => {
-      saved.borrow(theirs)
-      swap_in(theirs)
-    }
+    :antlers(theirs) => swap_in(theirs)
     :challenge(mark) => my_skies.note_mark(link.sky, mark)
   }
 

@@ -46,6 +46,25 @@ pub fn from_address() -> Shared? {
   Shared { year: number - 1, rules: try notation.read(try router.query("rules")) }
 }
 
+// The rules of either kind of link, unless it's damaged.
+pub fn rules_in_address() -> List<Rule>? {
+  if not is_sky_in_address() { return from_address()?.rules }
+  if (try sky_from_address()).offer is :antlers(rules) { rules } else { none }
+}
+
+// Tells this page from the others in the tab's history, and outlasts a reload and `clear_address`.
+// An older browser has only the address to go by.
+pub fn page_key() -> Text {
+  if not window.supports("navigation") { return router.url }
+  window.navigation.current_entry?.key else router.url
+}
+
+// It's false after a reload, Back or Forward.
+pub fn was_just_opened() -> Bool {
+  timing = window.performance.get_entries_by_type("navigation").first()
+  timing?.as<PerformanceNavigationTiming>()?.type == :navigate
+}
+
 // Once the player has changed something, a reload should bring back their work and not the link's.
 pub fn clear_address() {
   if is_in_address() { router.replace("/") }

@@ -208,3 +208,14 @@ test "however I wander through a tab's history, rules that were borrowed on a pa
     }
   }
 }
+
+test "a link's rules are borrowed though it only mends the end of a damaged one" {
+  set_time_limit(2m)
+  link = crown_link("rules={friends_rules.percent_encode()}", 200)
+  tab = open_tab(link_to(2, "extend"))
+  tab.visit(link.replace("Ember", "Rowan"))
+  expect tab.is_visible("That link is damaged, so here are your own rules.")
+  tab.visit(link)
+  settle(tab)
+  expect caption(tab) == borrowed_ending
+}
