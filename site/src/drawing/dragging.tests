@@ -1,5 +1,5 @@
-import test_tabs { BrowserTab, css, open_blank_tab, open_tab }
-import ../helpers { figures, moves, new_sky, pixel, settle, tally, title }
+import test_tabs { BrowserTab, becomes_true, css, open_blank_tab, open_tab, wait }
+import ../helpers { figures, moves, new_sky, open_phone, pixel, settle, tally, title }
 
 with test_tabs
 
@@ -108,4 +108,63 @@ test "on a phone, a finger drags a star from just beside it, unless the touch is
     if is_interrupted { tab.cancel_touch() } else { tab.finger_up() }
     expect figures(tab, "Cinder") == if is_interrupted { "8 10 2" } else { "6 4 2" }
   }
+}
+
+test "a tap that slips shows a star's figures and leaves it, but a drag may end one hand away" {
+  set_time_limit(2m)
+  (width, height) = each((390, 844), (360, 640), (844, 390))
+  tab = open_phone(width: width, height: height)
+  tab.visit("/")
+  new_sky(tab)
+  (x, y) = pixel(tab, -8.0, 10.0)
+  tab.finger_down(css("canvas"), x, y)
+  tab.finger_move(css("canvas"), x, y + 8.0)
+  tab.finger_up()
+  expect figures(tab, "Ember") == "-8 10 2" and tab.is_disabled("Undo")
+  expect tab.is_visible("Ember, 2 stones")
+  tab.finger_down(css("canvas"), x, y)
+  for down in [y + 30.0, pixel(tab, -8.0, 9.0).1] { tab.finger_move(css("canvas"), x, down) }
+  tab.finger_up()
+  expect figures(tab, "Ember") == "-8 9 2"
+}
+
+// The mouse, or a finger on a phone, over the picture of a new sky from the Crown.
+data Hand { tab: BrowserTab, is_finger: Bool }
+
+fn Hand.new(is_finger: Bool) -> Hand {
+  tab = if is_finger { open_phone() } else { open_blank_tab() }
+  tab.visit("/")
+  new_sky(tab)
+  Hand { tab, is_finger }
+}
+
+fn Hand.press(self, at: (F64, F64)) {
+  if @is_finger { return @tab.finger_down(css("canvas"), at.0, at.1) }
+  @move(at)
+  @tab.pointer_down()
+}
+
+fn Hand.move(self, to: (F64, F64)) {
+  if @is_finger { return @tab.finger_move(css("canvas"), to.0, to.1) }
+  @tab.point_at(css("canvas"), to.0, to.1)
+}
+
+fn Hand.lift(self) {
+  if @is_finger { @tab.finger_up() } else { @tab.pointer_up() }
+}
+
+test "a click or a tap while the replay zooms in moves no star, and the replay plays on" {
+  set_time_limit(2m)
+  hand = Hand(each(false, true))
+  tab = hand.tab
+  tab.set_frame_rate(20)
+  tab.click("Let the sky settle")
+  expect becomes_true(6s, () => title(tab) == "The first crack")
+  wait(200ms)
+  hand.press(pixel(tab, -8.0, 10.0))
+  wait(100ms)
+  hand.lift()
+  expect figures(tab, "Ember") == "-8 10 2" and tab.is_disabled("Undo")
+  tab.set_frame_rate(4)
+  expect becomes_true(20s, () => title(tab) == "Fallen: My sky")
 }
