@@ -1,3 +1,4 @@
+import random
 import test_tabs { BrowserTab, becomes_true, css, open_blank_tab, open_tab, wait }
 import ../helpers { figures, moves, new_sky, open_phone, pixel, settle, tally, title }
 
@@ -167,4 +168,37 @@ test "a click or a tap while the replay zooms in moves no star, and the replay p
   expect figures(tab, "Ember") == "-8 10 2" and tab.is_disabled("Undo")
   tab.set_frame_rate(4)
   expect becomes_true(20s, () => title(tab) == "Fallen: My sky")
+}
+
+// A hand is about 6 pixels here. The presses land round the stars, which sink, fall and are zoomed
+// past, and they slip any way, by up to 10 pixels.
+test "a press is a drag only once it has gone over 10 pixels, whatever the picture is doing" {
+  set_time_limit(3m)
+  hand = Hand(each(false, true))
+  tab = hand.tab
+  tab.resize(844, 390)
+  tab.set_frame_rate(10)
+  stars = [(-8.0, 10.0), (-5.0, 13.0), (-2.0, 11.0), (2.0, 11.0), (5.0, 13.0), (8.0, 10.0)]
+  var rng = random.new(1)
+  for turn in 0..30 {
+    if turn == 6 { tab.click("Let the sky settle") }
+    (across, up) = stars[rng.below(stars.size)]
+    (x, y) = pixel(tab, across, up - rng.float())
+    (angle, slip) = (6.28 * rng.float(), 5.0 + 4.9 * rng.float())
+    hand.press((x, y))
+    hand.move((x + slip * angle.cos(), y + slip * angle.sin()))
+    wait(300ms)
+    hand.lift()
+    expect tab.is_disabled("Undo") and tab.count(css(".complaint")) == 0
+    expect tab.is_visible("Let the sky settle") == (turn < 6)
+  }
+
+  for target in ["Skip to the end", "Lift the sky"] { tab.click(target) }
+  (x, y) = pixel(tab, -8.0, 10.0)
+  for (down, ember) in [(10.0, "-8 10 2"), (11.0, "-8 8 2")] {
+    hand.press((x, y.round()))
+    hand.move((x, y.round() + down))
+    hand.lift()
+    expect figures(tab, "Ember") == ember
+  }
 }
