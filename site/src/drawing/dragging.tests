@@ -177,7 +177,7 @@ test "a press is a drag only once it has gone over 10 pixels, whatever the pictu
   hand = Hand(each(false, true))
   tab = hand.tab
   tab.resize(844, 390)
-  tab.set_frame_rate(10)
+  tab.set_frame_rate(5)
   stars = [(-8.0, 10.0), (-5.0, 13.0), (-2.0, 11.0), (2.0, 11.0), (5.0, 13.0), (8.0, 10.0)]
   var rng = random.new(1)
   for turn in 0..30 {

@@ -54,6 +54,8 @@ pub fn spotlight(rule: Int?) { @spotlit_rule = rule }
 
 fn point(event: PointerEvent) { @asking = :pointer(Vector { x: event.x, y: event.y }) }
 
+fn pixel_of(event: PointerEvent) -> Vector { Vector { x: event.client_x, y: event.client_y } }
+
 fn place_under(event: PointerEvent) -> Vector {
   @scene.camera.from_canvas(Vector { x: event.x, y: event.y }, @size)
 }
@@ -62,7 +64,7 @@ fn press(event: PointerEvent) {
   if @grip is some(held) and held.pointer != event.id { return }
   point(event)
   if game.sky is not none and event.button == 0 {
-    @grip = dragging.grip_at(@scene, event.id, place_under(event))
+    @grip = dragging.grip_at(@scene, event.id, pixel_of(event), place_under(event))
   }
 }
 
@@ -85,7 +87,7 @@ fn release(event: PointerEvent) {
 
 fn drag_to(event: PointerEvent) -> Edit? {
   place = place_under(event)
-  if edit @grip is some(held) and held.pointer == event.id { held.drag_to(place) } else { none }
+  if edit @grip is some(held) and held.pointer == event.id { held.drag_to(pixel_of(event), place) } else { none }
 }
 
 // A finger that has hold of a star doesn't scroll the page, though two may still pinch it.
@@ -151,7 +153,7 @@ pub view Night() {
       aria-describedby="night-keys"
       tabindex="0"
       class.over-star={@subject is some(:star(_))}
-      class.dragging={@grip?.has_moved else false}
+      class.dragging={@grip?.has_moved() else false}
       on.pointerdown={press(event)}
       on.pointermove={move(event)}
       on.pointerup={release(event)}
