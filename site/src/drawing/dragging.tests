@@ -202,3 +202,26 @@ test "a press is a drag only once it has gone over 10 pixels, whatever the pictu
     expect figures(tab, "Ember") == ember
   }
 }
+
+// From one place in the sky to another, in hands across and up.
+fn Hand.drag(self, from: (F64, F64), to: (F64, F64)) {
+  @press(pixel(@tab, from.0, from.1))
+  @move(pixel(@tab, to.0, to.1))
+  @lift()
+}
+
+test "a drag after typing, without Enter, keeps both, as two steps" {
+  set_time_limit(2m)
+  hand = Hand(false)
+  tab = hand.tab
+  tab.type("Ration", "150")
+  hand.drag((-8.0, 10.0), (-8.0, 7.0))
+  expect tab.value("Ration") == "150" and figures(tab, "Ember") == "-8 7 2"
+  tab.click("Undo")
+  expect tab.value("Ration") == "150" and figures(tab, "Ember") == "-8 10 2"
+  tab.click("Undo")
+  expect tab.value("Ration") == "200"
+  tab.type("Name", "Ring")
+  hand.drag((8.0, 10.0), (8.0, 7.0))
+  expect title(tab) == "Ring" and figures(tab, "Cinder") == "8 7 2"
+}
