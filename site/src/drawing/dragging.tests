@@ -1,6 +1,6 @@
 import random
 import test_tabs { BrowserTab, becomes_true, css, open_blank_tab, open_tab, wait }
-import ../helpers { figures, moves, new_sky, open_phone, pixel, settle, tally, title }
+import ../helpers { figures, moves, new_sky, open_phone, pick, pixel, settle, tally, title }
 
 with test_tabs
 
@@ -224,4 +224,57 @@ test "a drag after typing, without Enter, keeps both, as two steps" {
   tab.type("Name", "Ring")
   hand.drag((8.0, 10.0), (8.0, 7.0))
   expect title(tab) == "Ring" and figures(tab, "Cinder") == "8 7 2"
+}
+
+// The sky's fields as they are, and then after each Undo.
+fn versions(tab: BrowserTab) -> List<Text> {
+  var seen = List<Text>()
+  loop {
+    seen.push("{title(tab)} {tally(tab)} {figures(tab, "Ember")} {figures(tab, "Cinder")}")
+    if tab.is_disabled("Undo") { return seen }
+    tab.click("Undo")
+  }
+}
+
+test "whatever I've typed, a drag ends as if I had pressed Enter first" {
+  set_time_limit(2m)
+  is_finger = each(false, true)
+
+  // One of these takes Ember from under the press, one moves it by less, and the last is refused.
+  (field, text) = each(
+    ("Name", "Ring"),
+    ("Ration", "150"),
+    ("Cinder, weight", "5"),
+    ("Ember, up", "4"),
+    ("Ember, across", "-9"),
+    ("Ration", "7"),
+  )
+  hand = Hand(is_finger)
+  var ends = List<List<Text>>()
+  for is_entered in [true, false] {
+    hand.tab.type(field, text)
+    if is_entered { hand.tab.press("enter") }
+    hand.drag((-8.0, 10.0), (-8.0, 7.0))
+    ends.push(versions(hand.tab))
+  }
+
+  expect ends[1] == ends[0]
+}
+
+test "an Undo calls off a drag, whatever it undoes" {
+  set_time_limit(2m)
+  hand = Hand(false)
+  tab = hand.tab
+  match each("typing", "a sky's edit", "a pick") {
+    "typing" => tab.type("Ration", "150")
+    "a sky's edit" => tab.click("Add a star")
+    else => pick(tab, "Oak")
+  }
+
+  hand.press(pixel(tab, -8.0, 10.0))
+  hand.move(pixel(tab, -8.0, 7.0))
+  expect figures(tab, "Ember") == "-8 7 2"
+  tab.press("control+z")
+  hand.lift()
+  expect figures(tab, "Ember") == "-8 10 2" and tab.is_disabled("Undo")
 }
