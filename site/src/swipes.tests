@@ -123,6 +123,14 @@ test "a finger on a star drags it and doesn't scroll, and a pinch there moves no
   expect figures(tab, "Ember") == "-8 10 2"
 }
 
+test "a swipe from the picture doesn't enter what I've half typed" {
+  set_time_limit(2m)
+  tab = open_my_forks()
+  new_sky(tab)
+  tab.type("Ration", "25")
+  expect swipe(tab, css("canvas"), 0.5, 0.0, -100.0) > 0.0 and tab.is_disabled("Undo")
+}
+
 // All that the page shows and all that it has saved.
 fn everything(tab: BrowserTab) -> List<Text> {
   [tab.screen()] + tab.stored_keys(:local).map(key => tab.stored(:local, key) else "")

@@ -10,13 +10,16 @@ const leeway = 1.4
 // A pointer has hold of a star, and took it `offset` from its middle.
 pub data Grip { pointer: Int, star: Int, press: Press, offset: Vector }
 
+pub fn star_near(scene: Scene, point: Vector) -> Int? {
+  nearest = try scene.lights.min_by(light => (light.place - point).length().ordered_bits())
+  if (point - nearest.place).length() > leeway { return none }
+  scene.lights.find_last_where(light => light.place == nearest.place)
+}
+
 // A pointer is at `pixel` in the window, which is over `point` in the scene.
 pub fn grip_at(scene: Scene, pointer: Int, pixel: Vector, point: Vector) -> Grip? {
-  nearest = try scene.lights.min_by(light => (light.place - point).length().ordered_bits())
-  offset = point - nearest.place
-  if offset.length() > leeway { return none }
-  star = try scene.lights.find_last_where(light => light.place == nearest.place)
-  Grip { pointer, star, press: Press { start: pixel }, offset }
+  star = try star_near(scene, point)
+  Grip { pointer, star, press: Press { start: pixel }, offset: point - scene.lights[star].place }
 }
 
 pub fn Grip.has_moved(self) -> Bool { @press.gesture != :tap }

@@ -8,6 +8,8 @@ import ../drawing/touring
 import ../drawing/vector { Vector }
 import ../game
 import ../model/hanging { Edit }
+import ../model/rules { Rule }
+import ../model/skies { Sky }
 import ../playback
 import ../replay/notes { Subject }
 import ./legend { Legend }
@@ -23,6 +25,12 @@ type Asking = pointer(Vector) | keys(Subject)
 var size = Vector {}
 var asking: Asking? = none
 var grip: Grip? = none
+
+// What a drag starts from, and only lasts while it's unchanged.
+data Work { sky_id: Text?, sky: Sky?, rules: List<Rule> }
+
+live work = Work { sky_id: game.sky_id, sky: game.saved_sky, rules: game.rules }
+var work_at_press: Work? = none
 
 // The id of the rule whose branches are picked out.
 var spotlit_rule: Int? = none
@@ -60,11 +68,20 @@ fn place_under(event: PointerEvent) -> Vector {
   @scene.camera.from_canvas(Vector { x: event.x, y: event.y }, @size)
 }
 
+// Leaving a field makes its edit, and that has to come before `press` takes hold of a star. A finger
+// that's beside the stars may only be scrolling, so it leaves the field alone.
+fn finish_typing(down: browser.PointerEvent) {
+  place = @scene.camera.from_canvas(Vector { x: down.offset_x, y: down.offset_y }, @size)
+  if down.pointer_type == "touch" and dragging.star_near(@scene, place) is none { return }
+  if document.active_element?.as<HTMLInputElement>() is some(field) { field.blur() }
+}
+
 fn press(event: PointerEvent) {
   if @grip is some(held) and held.pointer != event.id { return }
   point(event)
   if game.sky is not none and event.button == 0 {
     @grip = dragging.grip_at(@scene, event.id, pixel_of(event), place_under(event))
+    @work_at_press = @work
   }
 }
 
@@ -101,11 +118,11 @@ fn let_go() {
   game.end_preview()
 }
 
-// An Undo or another tab may take away the star that's being dragged.
+// An Undo or another tab's edit calls off a drag, and may have taken away its star.
 task drop_stale_grip {
-  restart on game.sky_id, game.saved_sky
+  restart on @work
 
-  let_go()
+  if @work != @work_at_press { let_go() }
 }
 
 fn step(event: KeyEvent) {
@@ -149,7 +166,10 @@ pub view Night() {
       id="night"
       role="img"
       aria-label={@description}
-      on.mount={follow_size(element)}
+      on.mount={
+        follow_size(element)
+        element.on_pointerdown(down => finish_typing(down), capture: true)
+      }
       aria-describedby="night-keys"
       tabindex="0"
       class.over-star={@subject is some(:star(_))}
