@@ -1,5 +1,8 @@
 # Reviews
 
+Bugs 1, 2, 4 and 5 and the tap that slips have been fixed, and 3 and 6 are still open. The owner has
+settled the other questions, and README.md gives them as limits.
+
 ## 2027-01-09, at a9efe58
 
 I ran the built site in Chromium, with real mouse, touch and Back events. "The fork rules" are
