@@ -110,3 +110,11 @@ test "the answer holds this autumn's sky, and is then the best to come back to" 
   tab.click("My best for this autumn")
   expect tally(tab) == ["243 of 300", "9 of 9"]
 }
+
+test "on a wide screen, a slider has room between its words and its figure" {
+  tab = open_tab("/")
+  (words, slider) = (tab.bounding_box("Rule 3, move"), tab.bounding_box("Rule 3, move, amount"))
+  figure = tab.bounding_box(css(".amount", text: "40°"))
+  expect words.x + words.width < slider.x and slider.x + slider.width < figure.x
+  expect slider.width == 80.0
+}

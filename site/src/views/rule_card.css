@@ -17,14 +17,14 @@
 .clause > button { grid-column: 5 }
 
 select { width: 100%; min-height: 1.8rem; height: 1.8rem; padding-block: 0; padding-inline: 0.5rem 1.5rem; border-color: #3c4174; background-color: var(--night); font-size: inherit; text-overflow: ellipsis }
-select:not(:has(+ input)) { grid-column: 2 / 5 }
+select:not(:has(+ :global(input))) { grid-column: 2 / 5 }
 .move select { color: var(--gold) }
 .clause :global(input) { width: 100%; min-width: 0; margin: 0 }
 
 /* On a phone there's no room for a slider beside the words, so it goes under them. */
 @media (width < 30rem) {
   .clause { grid-template-columns: 2rem minmax(0, 1fr) 3.8rem 1.8rem }
-  .clause select, .clause select:not(:has(+ input)) { grid-area: 1 / 2 / 2 / 4; height: 2.2rem; font-size: 1rem }
+  .clause select, .clause select:not(:has(+ :global(input))) { grid-area: 1 / 2 / 2 / 4; height: 2.2rem; font-size: 1rem }
   .clause > button { grid-area: 1 / 4 }
   .clause :global(input) { grid-area: 2 / 2; height: 2rem }
   .amount { grid-area: 2 / 3 }
