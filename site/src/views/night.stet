@@ -26,7 +26,7 @@ var size = Vector {}
 var asking: Asking? = none
 var grip: Grip? = none
 
-// What a drag starts from, and only lasts while it's unchanged.
+// A drag only lasts while this is as it was at the press.
 data Work { sky_id: Text?, sky: Sky?, rules: List<Rule> }
 
 live work = Work { sky_id: game.sky_id, sky: game.saved_sky, rules: game.rules }
@@ -68,8 +68,8 @@ fn place_under(event: PointerEvent) -> Vector {
   @scene.camera.from_canvas(Vector { x: event.x, y: event.y }, @size)
 }
 
-// Leaving a field makes its edit, and that has to come before `press` takes hold of a star. A finger
-// that's beside the stars may only be scrolling, so it leaves the field alone.
+// Leaving a field makes its edit, and that has to come before `press` takes hold of a star. A
+// finger that's beside the stars may only be scrolling, so it leaves the field alone.
 fn finish_typing(down: browser.PointerEvent) {
   place = @scene.camera.from_canvas(Vector { x: down.offset_x, y: down.offset_y }, @size)
   if down.pointer_type == "touch" and dragging.star_near(@scene, place) is none { return }
@@ -104,7 +104,11 @@ fn release(event: PointerEvent) {
 
 fn drag_to(event: PointerEvent) -> Edit? {
   place = place_under(event)
-  if edit @grip is some(held) and held.pointer == event.id { held.drag_to(pixel_of(event), place) } else { none }
+  if edit @grip is some(held) and held.pointer == event.id {
+    return held.drag_to(pixel_of(event), place)
+  }
+
+  none
 }
 
 // A finger that has hold of a star doesn't scroll the page, though two may still pinch it.
