@@ -1,5 +1,6 @@
 // Ways to read the page back, which the page tests share.
 import test_tabs { BrowserTab, TestColor, css, open_blank_tab, role }
+import ./model/samples { written_twins }
 
 // The bone that's used and the stars within reach, as in ["12 of 200", "0 of 6"].
 pub fn tally(tab: BrowserTab) -> List<Text> { tab.texts(css(".tally dd:not(.gauge)")) }
@@ -111,5 +112,11 @@ pub fn crown_link(offer: Str, ration: Int) -> Text {
   stars = `["Ember",-8,10,2],["Rowan",-5,13,1],["Haw",-2,11,2],["Sloe",2,11,2],`
     + `["Bramble",5,13,1],["Cinder",8,10,2]`
   sky = `["Ring",RATION,[STARS]]`.replace("RATION", "{ration}").replace("STARS", stars)
+  "/?{offer}#sky={sky.percent_encode()}"
+}
+
+// A link to the Twins, with Pollux `across` hands out.
+pub fn twins_link(offer: Str, across: Int = 6, name: Str = "Twins") -> Text {
+  sky = written_twins.replace(`"Pollux",6`, `"Pollux",` + "{across}").replace("Twins", name)
   "/?{offer}#sky={sky.percent_encode()}"
 }

@@ -4,12 +4,9 @@ import ./helpers {
   can_challenge, caption, crown_link, earlier_entries, link_to, listed_skies, open_with_rules, pick,
   settle, tally, title,
 }
+import ./model/samples { fork_text, forks_at }
 
 with test_tabs
-
-// These hold the Crown on 120, which is thrifty.
-const friends_rules = "if perch then rest, if beam and thinner 4 then thicken, "
-  + "if longer 5 and fewer 2 then fork 31, seek 10"
 
 fn awards(tab: BrowserTab) -> List<Text> { tab.texts(css(".award")) }
 
@@ -20,7 +17,7 @@ test "a friend's link leaves my record alone, until I change its rules" {
   settle(tab)
   expect awards(tab) == ["held on 194"] and earlier_entries(tab).is_empty()
 
-  tab.visit(link_to(2, friends_rules))
+  tab.visit(link_to(2, fork_text))
   tab.click("Crown held on 194")
   settle(tab)
   expect awards(tab) == ["held on 194"]
@@ -52,8 +49,8 @@ test "my own link earns my star" {
   tab.type("Rule 3, move, amount", "31")
   tab.click("Share")
   address = tab.value(css("input[readonly]"))
-  expect address.ends_with(link_to(1, friends_rules))
-  tab.visit(link_to(1, friends_rules))
+  expect address.ends_with(link_to(1, fork_text))
+  tab.visit(link_to(1, fork_text))
   settle(tab)
   expect awards(tab) == ["held thriftily on 120"]
   expect caption(tab).ends_with("earns a gold star.")
@@ -61,7 +58,7 @@ test "my own link earns my star" {
 
 test "a link's rules stay borrowed, however the tab comes back to them" {
   set_time_limit(2m)
-  tab = open_tab(link_to(1, friends_rules))
+  tab = open_tab(link_to(1, fork_text))
   way = each("reload", "undo and redo", "edit, undo and reload", "write them again")
   match way {
     "reload" => tab.reload()
@@ -88,15 +85,15 @@ test "a link's rules stay borrowed, however the tab comes back to them" {
 test "a link's rules are borrowed even when nothing can be saved" {
   tab = open_blank_tab()
   tab.set_storage_full(true)
-  tab.visit(link_to(1, friends_rules))
+  tab.visit(link_to(1, fork_text))
   settle(tab)
   expect caption(tab).ends_with("so they set no record.") and awards(tab).is_empty()
 }
 
 test "rules that are borrowed in one tab can be my own in another" {
   set_time_limit(2m)
-  mine = open_tab(link_to(1, friends_rules.replace("fork 31", "fork 32")))
-  watching = open_tab(link_to(1, friends_rules))
+  mine = open_tab(link_to(1, forks_at(32)))
+  watching = open_tab(link_to(1, fork_text))
   settle(watching)
   expect awards(watching).is_empty()
   mine.type("Rule 3, move, amount", "31")
@@ -104,7 +101,7 @@ test "rules that are borrowed in one tab can be my own in another" {
   expect awards(mine) == ["held thriftily on 120"]
 
   // They're my saved rules now, so the link is my own if I open it again.
-  watching.visit(link_to(1, friends_rules))
+  watching.visit(link_to(1, fork_text))
   settle(watching)
   expect caption(watching).ends_with("earns a gold star.")
 }
@@ -120,9 +117,9 @@ fn edit_and_undo(tab: BrowserTab) {
 // These load the page again at Back. test/cached_back.py has it come from the browser's cache.
 test "after Back, a friend's rules are still borrowed, and my record stays" {
   set_time_limit(2m)
-  tab = open_with_rules(friends_rules.replace("fork 31", "fork 32"))
+  tab = open_with_rules(forks_at(32))
   settle(tab)
-  tab.visit(link_to(1, friends_rules))
+  tab.visit(link_to(1, fork_text))
   if each(false, true) { edit_and_undo(tab) }
   tab.visit(link_to(2, "extend"))
   tab.back()
@@ -136,7 +133,7 @@ test "after Back, a friend's rules are still borrowed, and my record stays" {
 
 test "after Back, the rules of a link to a sky are still borrowed" {
   set_time_limit(2m)
-  tab = open_tab(crown_link("rules={friends_rules.percent_encode()}", 200))
+  tab = open_tab(crown_link("rules={fork_text.percent_encode()}", 200))
   tab.visit(crown_link("rules=extend", 190).replace("Ring", "Hoop"))
   tab.back()
   settle(tab)
@@ -146,8 +143,6 @@ test "after Back, the rules of a link to a sky are still borrowed" {
 
 // A page of the tab's history, with the fork that it opened on, and whether that was borrowed.
 data Visited { angle: Text, is_borrowed: Bool, has_rules: Bool }
-
-fn forking(angle: Int) -> Text { friends_rules.replace("fork 31", "fork {angle}") }
 
 // Rules that are called borrowed leave every record alone.
 fn watch(tab: BrowserTab) -> Bool {
@@ -162,7 +157,7 @@ fn watch(tab: BrowserTab) -> Bool {
 test "however I wander through a tab's history, rules that were borrowed on a page still are" {
   set_time_limit(4m)
   var rng = random.new(each(1..=4))
-  tab = open_with_rules(forking(32))
+  tab = open_with_rules(forks_at(32))
   fork = "Rule 3, move, amount"
   var pages = [Visited { angle: "32", is_borrowed: false, has_rules: false }].list(), at = 0
   for turn in 0..16 {
@@ -171,8 +166,8 @@ test "however I wander through a tab's history, rules that were borrowed on a pa
     if choice <= 1 {
       // No two have the same address, since that would add no page.
       has_rules = rng.below(4) > 0
-      offer = if has_rules { "rules={forking(angle).percent_encode()}" } else { "mark=120" }
-      is_saved = (tab.stored(:local, "antlers.draft") else "").contains(forking(angle))
+      offer = if has_rules { "rules={forks_at(angle).percent_encode()}" } else { "mark=120" }
+      is_saved = (tab.stored(:local, "antlers.draft") else "").contains(forks_at(angle))
       if has_rules and rng.below(3) == 0 {
         tab.visit("/?autumn=1&{offer}&turn={turn}")
       } else {
@@ -188,7 +183,7 @@ test "however I wander through a tab's history, rules that were borrowed on a pa
 
     // Another tab may have saved either fork meanwhile.
     if rng.below(2) == 0 {
-      tab.store(:local, "antlers.draft", `{"year":0,"rules":"` + forking(angle) + `"}`)
+      tab.store(:local, "antlers.draft", `{"year":0,"rules":"` + forks_at(angle) + `"}`)
     }
 
     if choice <= 4 and at > 0 {
@@ -211,7 +206,7 @@ test "however I wander through a tab's history, rules that were borrowed on a pa
 
 test "a link's rules are borrowed though it only mends the end of a damaged one" {
   set_time_limit(2m)
-  link = crown_link("rules={friends_rules.percent_encode()}", 200)
+  link = crown_link("rules={fork_text.percent_encode()}", 200)
   tab = open_tab(link_to(2, "extend"))
   tab.visit(link.replace("Ember", "Rowan"))
   expect tab.is_visible("That link is damaged, so here are your own rules.")

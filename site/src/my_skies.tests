@@ -3,8 +3,7 @@ import ./helpers {
   caption, copy_address, crown_link, figures, fill, listed_skies, new_sky, open_with_rules, pick,
   settle, tally, title,
 }
-import ./model/scores { fork_text }
-import ./model/skies { crown }
+import ./model/samples { crown, fork_text, forks_at }
 
 with test_tabs
 
@@ -34,7 +33,7 @@ test "holding my sky sets its record, with no gold, and that outlasts a new name
 
 test "the caption gives my record, and not the bone that's used by the rules in my editor" {
   set_time_limit(2m)
-  tab = open_with_rules(fork_text.replace("fork 31", "fork 32"))
+  tab = open_with_rules(forks_at(32))
   new_sky(tab)
   hint = "Drag the stars to hang them where you like."
   expect caption(tab) == "{hint} Hold the sky, and you can challenge a friend."

@@ -2,15 +2,15 @@
 import test_tabs { BrowserTab, open_tab }
 import ./helpers {
   can_challenge, caption, copy_address, crown_link, earlier_entries, fill, listed_skies, moves,
-  new_sky, open_with_rules, pick, settle, tally,
+  new_sky, open_with_rules, pick, settle, tally, twins_link,
 }
-import ./model/scores { fork_text }
+import ./model/samples { fork_text, forks_at, twin_text }
 
 with test_tabs
 
 // A copy of the Crown, on its ration of 200, with the fork rules watched to the end.
 fn open_held_crown(angle: Int = 31) -> BrowserTab {
-  tab = open_with_rules(fork_text.replace("fork 31", "fork {angle}"))
+  tab = open_with_rules(forks_at(angle))
   new_sky(tab)
   settle(tab)
   tab
@@ -127,9 +127,7 @@ test "a refused ration leaves my record, and one that's gone with a star's weigh
 
 test "borrowed rules that hold a sky have no record to bring" {
   set_time_limit(2m)
-  rules = "if above 4 then rest, if thinner 3 then thicken, bend_up 3"
-  sky = `["Twins",60,[["Castor",4,5,4],["Pollux",6,5,2]]]`
-  tab = open_tab("/?rules={rules.percent_encode()}#sky={sky.percent_encode()}")
+  tab = open_tab(twins_link("rules={twin_text.percent_encode()}"))
   settle(tab)
   expect caption(tab)
     == "Both stars rest on 36 units of bone. These rules are borrowed, so they set no record."

@@ -5,11 +5,9 @@ import ./helpers {
   caption, earlier_entries, moves, open_with, open_with_rules, pick, settle, tally, title,
 }
 import ./model/patterns { answers }
+import ./model/samples { fork_text, parsed, thrifty_text }
 
 with test_tabs
-
-const thrifty_rules = "if perch then rest, if beam and thinner 3 then thicken, "
-  + "if longer 5 and fewer 2 then fork 25, seek 5"
 
 fn awards(tab: BrowserTab) -> List<Text> { tab.texts(css(".award small")) }
 
@@ -198,7 +196,7 @@ test "a thrifty record in one tab survives a wasteful one in another" {
   set_time_limit(2m)
   wasteful = open_tab("/")
   wasteful.type("Rule 2, condition 2, amount", "3")
-  thrifty = open_with_rules(thrifty_rules)
+  thrifty = open_with_rules(thrifty_text)
   thrifty.click("Let the sky settle")
   wasteful.click("Let the sky settle")
   thrifty.click("Skip to the end")
@@ -208,9 +206,7 @@ test "a thrifty record in one tab survives a wasteful one in another" {
 }
 
 test "exactly the thrifty amount earns a gold star, both in the ending and on the autumn's tab" {
-  rules = "if perch then rest, if beam and thinner 4 then thicken, "
-    + "if longer 5 and fewer 2 then fork 31, seek 10"
-  tab = open_with_rules(rules)
+  tab = open_with_rules(fork_text)
   settle(tab)
   expect caption(tab)
     == "All 6 stars rest on 120 units of bone. That’s thrifty, and earns a gold star."
@@ -224,7 +220,7 @@ test "each autumn's record is judged by its own thrifty amount" {
   geese = "if perch then rest, if beam and thinner 3 then thicken, "
     + "if beam and longer 3 then tine_in 52, if beam then bend_in 3, seek 14"
   var earned = Records()
-  for year, rules in [crown, geese] { earned.note(year, notation.read(rules) else [], none) }
+  for year, rules in [crown, geese] { earned.note(year, parsed(rules), none) }
   tab = open_with("antlers.records", json.encode(earned))
   expect tab.texts(css(".award")) == ["held on 121", "held thriftily on 140"]
   expect tab.texts(css(".thrifty small")) == ["140"]

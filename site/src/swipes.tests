@@ -4,7 +4,7 @@ import test_tabs { BrowserTab, css, wait }
 import ./helpers {
   caption, figures, link_to, moves, new_sky, open_phone, pixel, settle, tally, title,
 }
-import ./model/scores { fork_text }
+import ./model/samples { fork_text }
 
 with test_tabs
 

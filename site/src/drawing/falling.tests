@@ -2,7 +2,8 @@ import ../model/autumns { Autumn, autumns }
 import ../model/hanging { drawn_sky }
 import ../model/patterns { answers }
 import ../model/plain_growth { lively_rules }
-import ../model/skies { Sky, hung, twin_rules }
+import ../model/samples { hung, twin_rules }
+import ../model/skies { Sky }
 import ../model/stars { star_at }
 import ../model/trial { spikes }
 import ./camera { Camera }

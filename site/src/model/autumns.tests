@@ -1,4 +1,4 @@
-import ./notation
+import ./samples { parsed }
 import ./trial { Trial }
 
 // A search found these. Each gives the girth of the beams, and then how they fork and bend.
@@ -14,7 +14,7 @@ const thrifty_answers: List<Text> = [
 
 test "every autumn can be held thriftily" {
   year = each(0..autumns.size)
-  rules = notation.read("if perch then rest, if beam and thinner {thrifty_answers[year]}") else []
+  rules = parsed("if perch then rest, if beam and thinner {thrifty_answers[year]}")
   trial = Trial(autumns[year], rules)
   expect trial.is_held() and autumns[year].is_thrifty(trial.bone_used())
 }

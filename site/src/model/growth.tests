@@ -1,8 +1,9 @@
 import ./notation { RuleSketch, rules_from }
+import ./samples { parsed }
 import ./stars { star_at }
 
 fn grown(text: Str, ration: Size, stars: [Star] = []) -> Growth {
-  grow(notation.read(text) else panic("bad rules"), stars, ration)
+  grow(parsed(text), stars, ration)
 }
 
 // The heading and girth of each branch of the right antler, oldest first.

@@ -1,5 +1,6 @@
 import random
-import ./skies { Refusal, crown, hung, twins }
+import ./samples { crown, hung, twins }
+import ./skies { Refusal }
 
 // In the Crown, Rowan is at (-5, 13).
 const haw = 2

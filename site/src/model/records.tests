@@ -1,7 +1,5 @@
 import ./patterns { answers, first_rules }
-
-const thrifty_rules = "if perch then rest, if beam and thinner 3 then thicken, "
-  + "if longer 5 and fewer 2 then fork 25, seek 5"
+import ./samples { parsed, thrifty_text }
 
 fn bones(records: Records) -> List<(Int, Int)> {
   records.bests.map((year, best) => (year, best.bone))
@@ -19,16 +17,16 @@ test "rules are only noted for an autumn that they hold" {
 test "less bone replaces a record, and more doesn't" {
   var records = Records()
   records.note(0, answers[0], none)
-  records.note(0, notation.read(thrifty_rules) else [], none)
+  records.note(0, parsed(thrifty_text), none)
   records.note(0, answers[0], none)
-  expect records.bests.size == 1 and records.bests.get(0) == Best { bone: 86, rules: thrifty_rules }
+  expect records.bests.size == 1 and records.bests.get(0) == Best { bone: 86, rules: thrifty_text }
 }
 
 test "a saved record counts for the bone that its rules really use" {
   var records = Records()
   records.bests[0] = Best { bone: each(2, 200), rules: notation.write(answers[0]) }
   expect records.best(0) == Earned { bone: 194, rules: answers[0] }
-  records.note(0, notation.read(thrifty_rules) else [], none)
+  records.note(0, parsed(thrifty_text), none)
   expect bones(records) == [(0, 86)]
 }
 
@@ -37,6 +35,6 @@ test "a record that's been saved and read back still holds its sky, on its own b
   var records = Records()
   records.note(year, answers[year].map(rule => Rule { ..rule, id: 9 - rule.id }), none)
   best = json.decode<Records>(json.encode(records)).bests.get(year) else panic("it wasn't noted")
-  trial = Trial(autumns[year], notation.read(best.rules) else [])
+  trial = Trial(autumns[year], parsed(best.rules))
   expect trial.is_held() and trial.bone_used() == best.bone
 }

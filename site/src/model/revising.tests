@@ -1,7 +1,8 @@
 import ./notation
+import ./samples { parsed }
 
 fn revised(text: Str, revisions: [Revision]) -> Text {
-  var rules = notation.read(text) else []
+  var rules = parsed(text)
   for revision in revisions { revise(edit rules, revision) }
   notation.write(rules)
 }

@@ -2,13 +2,7 @@ import ./autumns { Autumn }
 import ./hanging { edited }
 import ./patterns { answers, first_rules }
 import ./plain_growth { lively_rules }
-import ./skies { crown }
-
-// These hold the Crown on 120.
-pub const fork_text = "if perch then rest, if beam and thinner 4 then thicken, "
-  + "if longer 5 and fewer 2 then fork 31, seek 10"
-
-pub const fork_rules: List<Rule> = notation.read(fork_text) else []
+import ./samples { crown, fork_rules, fork_text }
 
 test "only my own rules that hold the sky on less bone replace a record" {
   var score = Score()

@@ -1,14 +1,12 @@
 import ./hanging { drawn_sky, edited }
 import ./patterns { answers }
 import ./plain_growth { lively_rules }
-import ./skies { crown, twin_rules, twins }
-
-const written = `["Twins",60,[["Castor",4,5,4],["Pollux",6,5,2]]]`
+import ./samples { crown, parsed, twin_rules, twins, written_twins }
 
 test "a sky is written with its names, and those are trimmed as it's read" {
-  expect write_sky(twins()) == written
-  expect read(written.replace("Twins", " Twins").replace("Pollux", "Pollux "), "rest", none)
-    == SkyLink { sky: twins(), offer: :antlers(notation.read("rest") else []) }
+  expect write_sky(twins()) == written_twins
+  expect read(written_twins.replace("Twins", " Twins").replace("Pollux", "Pollux "), "rest", none)
+    == SkyLink { sky: twins(), offer: :antlers(parsed("rest")) }
 }
 
 test "a link that breaks any limit is damaged" {
@@ -28,21 +26,21 @@ test "a link that breaks any limit is damaged" {
     ("60", "401"),
     (`,["Pollux",6,5,2]`, ""),
   )
-  expect read(written.replace(from, to), none, "19") is none
+  expect read(written_twins.replace(from, to), none, "19") is none
 }
 
 test "a mark is from 2 to the ration, and never comes with rules" {
   for mark in [2, 60] {
-    expect read(written, none, "{mark}")?.offer == :challenge(mark)
+    expect read(written_twins, none, "{mark}")?.offer == :challenge(mark)
   }
 
-  for mark in ["1", "61", "-5", "", "3.5"] { expect read(written, none, mark) is none }
-  expect read(written, "rest", "36") is none and read(written, none, none) is none
-  expect read(written, "fly", none) is none
+  for mark in ["1", "61", "-5", "", "3.5"] { expect read(written_twins, none, mark) is none }
+  expect read(written_twins, "rest", "36") is none and read(written_twins, none, none) is none
+  expect read(written_twins, "fly", none) is none
 }
 
 test "a link that's cut short is damaged" {
-  for size in 0..written.size { expect read(written[..size], none, "36") is none }
+  for size in 0..written_twins.size { expect read(written_twins[..size], none, "36") is none }
 }
 
 test "a friend can win any challenge, whatever they call its stars" (seed: Int) {
@@ -51,7 +49,7 @@ test "a friend can win any challenge, whatever they call its stars" (seed: Int) 
   :challenge(mark) = challenge(sky, score)?.offer else return
   opened = read(write_sky(sky), none, "{mark}")?.sky else panic("the link is damaged")
   theirs = edited(opened, :rename_star(0, "Theirs")).autumn(mark: mark)
-  trial = Trial(theirs, score.best(sky)?.rules else [])
+  trial = Trial(theirs, score.best(sky)?.rules else panic("a challenge needs a record"))
   expect opened == sky and trial.is_held() and theirs.is_thrifty(trial.bone_used())
 }
 

@@ -1,24 +1,5 @@
 import ./autumns { autumns }
-import ./notation
-import ./rules { Rule }
-
-pub fn hung(name: Str, across: Int, up: Int, weight: Int = 1) -> Hung {
-  Hung { name, across, up, weight }
-}
-
-pub fn crown() -> Sky { copy_of(autumns[0]) }
-
-const castor = Hung { name: "Castor", across: 4, up: 5, weight: 4 }
-
-pub fn twins(pollux_weight: Int = 2) -> Sky {
-  Sky("Twins", 60, [castor, hung("Pollux", 6, 5, weight: pollux_weight)]) catch _ {
-    panic("the twins keep the limits")
-  }
-}
-
-// These hold the twins on 36, with both on one tip.
-pub const twin_rules: List<Rule> =
-  notation.read("if above 4 then rest, if thinner 3 then thicken, bend_up 3") else []
+import ./samples { castor, crown, hung, twins }
 
 test "each autumn can be copied, with its stars in order" {
   expect autumns.map(autumn => copy_of(autumn).ration) == [200, 220, 200, 170, 170, 230, 300]

@@ -1,6 +1,6 @@
 import ./autumns { autumns }
 import ./geometry { Point }
-import ./notation
+import ./samples { parsed }
 import ./stars { Star }
 
 // Two straight antlers of girth 2, each three hands long, with their tips at (±271, 192). Each is
@@ -22,7 +22,7 @@ pub fn spikes(left_weight: u8, right_weight: u8) -> Trial {
     figure: [[0, 2, 1]],
   }
 
-  Trial(autumn, notation.read("if thinner 2 then thicken, if longer 3 then rest, extend") else [])
+  Trial(autumn, parsed("if thinner 2 then thicken, if longer 3 then rest, extend"))
 }
 
 test "a trial grows antlers and settles the sky on them" {
@@ -38,7 +38,7 @@ test "a trial grows antlers and settles the sky on them" {
 pub fn forked_trial() -> Trial {
   star = Star { name: "Lone", place: Point { x: 300, y: 160 }, weight: 4 }
   autumn = Autumn { ..spikes(1, 1).autumn, ration: 8, stars: [star], figure: [] }
-  Trial(autumn, notation.read("if thinner 2 then thicken, fork 32") else [])
+  Trial(autumn, parsed("if thinner 2 then thicken, fork 32"))
 }
 
 test "the sky is held if every star has a tip at the end, even after a crack" {
@@ -46,9 +46,7 @@ test "the sky is held if every star has a tip at the end, even after a crack" {
   expect trial.crack_count() == 1 and trial.is_held()
 }
 
-pub fn tried(year: Int, rules: Str) -> Trial {
-  Trial(autumns[year], notation.read(rules) else panic("bad rules"))
-}
+pub fn tried(year: Int, rules: Str) -> Trial { Trial(autumns[year], parsed(rules)) }
 
 pub const eight_cracks =
   "if perch then rest, if beam and thinner 3 then thicken, if longer 2 and fewer 2 then fork 30, "

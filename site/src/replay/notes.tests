@@ -1,4 +1,4 @@
-import ../model/notation
+import ../model/samples { parsed }
 import ../model/trial { forked_trial, spikes }
 
 test "a branch's load is that of the moment in the replay" {
@@ -25,7 +25,7 @@ test "a star's note follows it from the sky to its tip, and then to the ground" 
 }
 
 test "a branch's note names its part, and its rule by where that now stands in the list" {
-  rules = (notation.read("fork 32, if thinner 2 then thicken") else []).reversed()
+  rules = parsed("fork 32, if thinner 2 then thicken").reversed()
   trial = Trial(forked_trial().autumn, rules)
   expect describe(trial, rules, none, :branch(2)) == Note {
     title: "Inner tine, grown by rule 2",

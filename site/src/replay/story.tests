@@ -1,8 +1,7 @@
 import ../model/autumns { Autumn, autumns }
-import ../model/notation
 import ../model/patterns { answers, first_rules }
 import ../model/plain_growth { lively_rules }
-import ../model/skies { twin_rules, twins }
+import ../model/samples { parsed, twin_rules, twins }
 import ../model/stars { Star, star_at }
 import ../model/trial { eight_cracks, forked_trial, harmless_first_crack, spikes, tried }
 
@@ -56,7 +55,7 @@ test "the gold star is earned on exactly the thrifty amount, and not on one unit
   // These antlers use all 8 units.
   (thrifty, praise) =
     each((8, "That’s thrifty, and earns a gold star."), (7, "A thrifty stag could do it with 7."))
-  rules = notation.read("if thinner 2 then thicken, fork 32") else []
+  rules = parsed("if thinner 2 then thicken, fork 32")
   trial = Trial(Autumn { ..forked_trial().autumn, thrifty }, rules)
   expect caption(trial, :ending).text.ends_with("on 8 units of bone. {praise}")
 }
@@ -75,8 +74,7 @@ test "the advice is about reach when no star was lost to a crack" {
       + "There’s bone to spare. Try growing more tips toward the loose stars."
   autumn = forked_trial().autumn
   stars = autumn.stars + [star_at(0, 900)]
-  trial =
-    Trial(Autumn { ..autumn, stars }, notation.read("if thinner 2 then thicken, fork 32") else [])
+  trial = Trial(Autumn { ..autumn, stars }, parsed("if thinner 2 then thicken, fork 32"))
   expect trial.crack_count() == 1
   expect caption(trial, :ending).text
     .starts_with("1 of 2 stars fell. No tip reached Star. The bone ran out")

@@ -1,8 +1,8 @@
 import test_tabs { BrowserTab, TestColor, css, open_blank_tab, open_tab }
 import ../helpers { caption, color_at, fill, new_sky, open_with_rules, pixel, settle, title }
 import ../model/autumns { autumns }
-import ../model/notation
 import ../model/patterns { first_rules }
+import ../model/samples { parsed, twin_text }
 import ../model/trial { Trial, harmless_first_crack, tried }
 import ../replay/timeline { Event }
 
@@ -261,7 +261,7 @@ test "the keys reach the note of every star and standing branch, before and duri
   }
 
   wanted = subjects.map(subject => {
-    note = notes.describe(trial, notation.read(rules) else [], event, subject)
+    note = notes.describe(trial, parsed(rules), event, subject)
     "{note.title}, {note.lines.join(", ")}"
   })
 
@@ -281,7 +281,7 @@ test "a branch that the keys chose has its note in the picture, until an Undo ta
 
 test "two stars of mine share a tip, where both can be read, until one is a stone heavier" {
   set_time_limit(2m)
-  tab = open_with_rules("if above 4 then rest, if thinner 3 then thicken, bend_up 3")
+  tab = open_with_rules(twin_text)
   new_sky(tab)
   for name in ["Haw", "Sloe", "Bramble", "Cinder"] { tab.click("Remove {name}") }
   fill(tab, "Ration", "60")

@@ -1,7 +1,7 @@
 import test_tabs { BrowserTab, css, open_tab }
 import ../helpers {
   can_challenge, caption, copy_address, figures, fill, listed_skies, moves, new_sky, pick, settle,
-  tally, title,
+  tally, title, twins_link,
 }
 import ../my_skies { anns_sky, open_anns_sky }
 
@@ -72,12 +72,6 @@ test "a damaged link says so" {
   tab = open_tab(each("/?autumn=8&rules=rest", "/?autumn=1&rules=if%20be", "/?rules=rest"))
   expect tab.is_visible("That link is damaged, so here are your own rules.")
   expect moves(tab).size == 5
-}
-
-// A link to two stars, of which the second is `across` hands out.
-fn twins_link(offer: Str, across: Int = 6, name: Str = "Twins") -> Text {
-  sky = `["NAME",60,[["Castor",4,5,4],["Pollux",ACROSS,5,2]]]`
-  "/?{offer}#sky={sky.replace("ACROSS", "{across}").replace("NAME", name).percent_encode()}"
 }
 
 test "a challenge is only offered while I have a record for that very sky" {
