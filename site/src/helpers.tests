@@ -1,6 +1,6 @@
-// Ways to read the page back, which the page tests share.
+// Ways to open the page, use it and read it back, which the page tests share.
 import test_tabs { BrowserTab, TestColor, css, open_blank_tab, role }
-import ./model/samples { written_twins }
+import ./model/samples { forks_at, written_twins }
 
 // The bone that's used and the stars within reach, as in ["12 of 200", "0 of 6"].
 pub fn tally(tab: BrowserTab) -> List<Text> { tab.texts(css(".tally dd:not(.gauge)")) }
@@ -29,6 +29,9 @@ pub fn earlier_entries(tab: BrowserTab) -> List<Text> {
 
 pub fn title(tab: BrowserTab) -> Text { tab.texts(css(".caption h2")).join("") }
 pub fn caption(tab: BrowserTab) -> Text { tab.texts(css(".caption p")).join("") }
+
+// The records that are on show, as in ["held on 194", "held thriftily on 140"].
+pub fn awards(tab: BrowserTab) -> List<Text> { tab.texts(css(".award")) }
 
 pub fn settle(tab: BrowserTab) {
   tab.click("Let the sky settle")
@@ -77,15 +80,41 @@ pub fn open_with(key: Str, text: Str) -> BrowserTab {
   tab
 }
 
-pub fn open_with_rules(rules: Str) -> BrowserTab {
-  open_with("antlers.draft", `{"year":0,"rules":"` + rules + `"}`)
-}
-
 // A blank tab on a phone.
 pub fn open_phone(width: Int = 390, height: Int = 844) -> BrowserTab {
   tab = open_blank_tab()
   tab.add_touch_screen()
   tab.resize(width, height)
+  tab
+}
+
+// Saves these as my rules, as another tab would.
+pub fn save_rules(tab: BrowserTab, rules: Str) {
+  tab.store(:local, "antlers.draft", `{"year":0,"rules":"` + rules + `"}`)
+}
+
+// The page with these as my saved rules, or with nothing saved.
+pub fn open_with_rules(rules: Str?, on_phone: Bool = false) -> BrowserTab {
+  tab = if on_phone { open_phone() } else { open_blank_tab() }
+  if rules is some(text) { save_rules(tab, text) }
+  tab.visit("/")
+  tab
+}
+
+// "My Crown" is a new sky from the Crown.
+pub fn open_my_crown(rules: Str? = none, on_phone: Bool = false) -> BrowserTab {
+  tab = open_with_rules(rules, on_phone: on_phone)
+  new_sky(tab)
+  tab
+}
+
+pub const anns_sky = "Ann’s 100% sky, & more?"
+
+// My Crown, once I've watched the fork rules hold it, and then given it any other `name`.
+pub fn open_held_crown(angle: Int = 31, name: Str? = none) -> BrowserTab {
+  tab = open_my_crown(rules: forks_at(angle))
+  settle(tab)
+  if name is some(text) { fill(tab, "Name", text) }
   tab
 }
 

@@ -1,14 +1,12 @@
 import random
 import test_tabs { BrowserTab, css, open_blank_tab, open_tab }
 import ./helpers {
-  can_challenge, caption, crown_link, earlier_entries, link_to, listed_skies, open_with_rules, pick,
-  settle, tally, title,
+  awards, can_challenge, caption, crown_link, earlier_entries, link_to, listed_skies,
+  open_with_rules, pick, save_rules, settle, tally, title,
 }
 import ./model/samples { fork_text, forks_at }
 
 with test_tabs
-
-fn awards(tab: BrowserTab) -> List<Text> { tab.texts(css(".award")) }
 
 test "a friend's link leaves my record alone, until I change its rules" {
   set_time_limit(2m)
@@ -182,9 +180,7 @@ test "however I wander through a tab's history, rules that were borrowed on a pa
     }
 
     // Another tab may have saved either fork meanwhile.
-    if rng.below(2) == 0 {
-      tab.store(:local, "antlers.draft", `{"year":0,"rules":"` + forks_at(angle) + `"}`)
-    }
+    if rng.below(2) == 0 { save_rules(tab, forks_at(angle)) }
 
     if choice <= 4 and at > 0 {
       tab.back()

@@ -1,27 +1,15 @@
-import test_tabs { BrowserTab, css, open_tab }
+import test_tabs { css, open_tab }
 import ./helpers {
-  caption, copy_address, crown_link, figures, fill, listed_skies, new_sky, open_with_rules, pick,
-  settle, tally, title,
+  anns_sky, caption, copy_address, crown_link, figures, fill, listed_skies, new_sky,
+  open_held_crown, open_my_crown, open_with_rules, pick, settle, tally, title,
 }
 import ./model/samples { crown, fork_text, forks_at }
 
 with test_tabs
 
-pub const anns_sky = "Ann’s 100% sky, & more?"
-
-// A copy of the Crown, which I've held on 120 and then renamed.
-pub fn open_anns_sky() -> BrowserTab {
-  tab = open_with_rules(fork_text)
-  new_sky(tab)
-  settle(tab)
-  fill(tab, "Name", anns_sky)
-  tab
-}
-
 test "holding my sky sets its record, with no gold, and that outlasts a new name and a reload" {
   set_time_limit(2m)
-  tab = open_with_rules(fork_text)
-  new_sky(tab)
+  tab = open_my_crown(rules: fork_text)
   expect tally(tab) == ["120 of 200", "6 of 6"] and listed_skies(tab) == ["My sky"]
   settle(tab)
   expect title(tab) == "Held: My sky" and caption(tab).starts_with("All 6 stars rest on 120 units")
@@ -33,8 +21,7 @@ test "holding my sky sets its record, with no gold, and that outlasts a new name
 
 test "the caption gives my record, and not the bone that's used by the rules in my editor" {
   set_time_limit(2m)
-  tab = open_with_rules(forks_at(32))
-  new_sky(tab)
+  tab = open_my_crown(rules: forks_at(32))
   hint = "Drag the stars to hang them where you like."
   expect caption(tab) == "{hint} Hold the sky, and you can challenge a friend."
   settle(tab)
@@ -44,7 +31,7 @@ test "the caption gives my record, and not the bone that's used by the rules in 
 
 test "the record goes when a star is reweighed, and Undo brings it back" {
   set_time_limit(2m)
-  tab = open_anns_sky()
+  tab = open_held_crown(name: anns_sky)
   fill(tab, "Cinder, weight", "9")
   expect listed_skies(tab) == [anns_sky]
   settle(tab)
@@ -57,7 +44,7 @@ test "the record goes when a star is reweighed, and Undo brings it back" {
 
 test "each ration has its own record" {
   set_time_limit(2m)
-  tab = open_anns_sky()
+  tab = open_held_crown(name: anns_sky)
   fill(tab, "Ration", "119")
   expect listed_skies(tab) == [anns_sky]
   settle(tab)
@@ -71,7 +58,7 @@ test "each ration has its own record" {
 
 test "a sky that's the same has my best too, and the Crown doesn't" {
   set_time_limit(2m)
-  tab = open_anns_sky()
+  tab = open_held_crown(name: anns_sky)
   tab.click("Crown")
   tab.click("Patterns")
   expect not tab.has_text(css("[role=menu]"), "My best")
@@ -110,7 +97,7 @@ test "an autumn's borrowed rules earn nothing under my sky" {
 }
 
 test "the record shows in the list on a phone" {
-  tab = open_anns_sky()
+  tab = open_held_crown(name: anns_sky)
   tab.resize(360, 700)
   tab.click("My skies")
   bone = tab.bounding_box(css(".entry .award small"))

@@ -2,19 +2,11 @@
 import test_tabs { BrowserTab, open_tab }
 import ./helpers {
   can_challenge, caption, copy_address, crown_link, earlier_entries, fill, listed_skies, moves,
-  new_sky, open_with_rules, pick, settle, tally, twins_link,
+  open_held_crown, open_my_crown, open_with_rules, pick, settle, tally, twins_link,
 }
-import ./model/samples { fork_text, forks_at, twin_text }
+import ./model/samples { fork_text, twin_text }
 
 with test_tabs
-
-// A copy of the Crown, on its ration of 200, with the fork rules watched to the end.
-fn open_held_crown(angle: Int = 31) -> BrowserTab {
-  tab = open_with_rules(forks_at(angle))
-  new_sky(tab)
-  settle(tab)
-  tab
-}
 
 fn set_ration(tab: BrowserTab, ration: Int) {
   tab.click("Stars")
@@ -75,8 +67,7 @@ test "Undo brings a better record back with the ration" {
 
 test "Redo brings a record that was earned since the Undo" {
   set_time_limit(2m)
-  tab = open_with_rules(fork_text)
-  new_sky(tab)
+  tab = open_my_crown(rules: fork_text)
   set_ration(tab, 150)
   tab.click("Undo")
   settle(tab)
@@ -148,8 +139,7 @@ test "a record that I earned comes along, though its rules are now borrowed" {
 
 test "a record that ran out of bone makes no challenge on a higher ration, and waits at its own" {
   set_time_limit(2m)
-  tab = open_with_rules(fork_text)
-  new_sky(tab)
+  tab = open_my_crown(rules: fork_text)
   set_ration(tab, 119)
   settle(tab)
   set_ration(tab, 150)
@@ -162,8 +152,7 @@ test "a record that ran out of bone makes no challenge on a higher ration, and w
 
 test "a record from another tab comes along, but not by an Undo that's refused" {
   set_time_limit(2m)
-  tab = open_tab("/")
-  new_sky(tab)
+  tab = open_my_crown()
   set_ration(tab, 150)
   other = open_with_rules(fork_text)
   settle(other)

@@ -1,15 +1,14 @@
 import json
 import random
-import test_tabs { BrowserTab, css, open_blank_tab, open_tab, role, wait }
+import test_tabs { BrowserTab, css, open_tab, role, wait }
 import ./helpers {
-  caption, earlier_entries, moves, open_with, open_with_rules, pick, settle, tally, title,
+  awards, caption, earlier_entries, moves, open_phone, open_with, open_with_rules, pick, save_rules,
+  settle, tally, title,
 }
 import ./model/patterns { answers }
 import ./model/samples { fork_text, parsed, thrifty_text }
 
 with test_tabs
-
-fn awards(tab: BrowserTab) -> List<Text> { tab.texts(css(".award small")) }
 
 test "the rules and the autumn outlast a reload" {
   tab = open_tab("/")
@@ -90,9 +89,7 @@ test "the keys remove just the entry that was chosen, from a draft that an older
 test "on a phone, each of twenty entries can be picked and removed" {
   set_time_limit(4m)
   forks = List.filled_by(20, index => "fork {11 + index}")
-  tab = open_blank_tab()
-  tab.add_touch_screen()
-  tab.resize(360, 640)
+  tab = open_phone(width: 360, height: 640)
   tab.store(:local, "antlers.draft", `{"year":0,"rules":"","set_aside":` + json.encode(forks) + "}")
   tab.visit("/")
   tab.tap("Patterns")
@@ -122,7 +119,7 @@ test "no control loses rules that another tab has saved meanwhile" {
   tab.type("Rule 2, move, amount", "50")
   control = each("Anvil", "Add a rule", "Undo", "Redo", "slide", "reorder", "Coral")
   if control == "Redo" { tab.click("Undo") }
-  tab.store(:local, "antlers.draft", `{"year":0,"rules":"fork 77"}`)
+  save_rules(tab, "fork 77")
   match control {
     "slide" => tab.type("Rule 2, move, amount", "60")
     "reorder" => {
@@ -165,7 +162,7 @@ test "a replay that's left to play notes the record when it reaches its ending" 
   wait(5s)
   expect title(tab) == "The weight comes down" and awards(tab).is_empty()
   wait(3s)
-  expect title(tab) == "The Crown is held" and awards(tab) == ["194"]
+  expect title(tab) == "The Crown is held" and awards(tab) == ["held on 194"]
 }
 
 test "an autumn is only marked once its sky is seen to be held" {
@@ -178,7 +175,7 @@ test "an autumn is only marked once its sky is seen to be held" {
   expect caption(tab)
     == "All 6 stars rest on 194 units of bone. A thrifty stag could do it with 120."
   tab.reload()
-  expect awards(tab) == ["194"] and tab.count(css(".thrifty")) == 0
+  expect awards(tab) == ["held on 194"] and tab.count(css(".thrifty")) == 0
 }
 
 test "a screen reader is told a record's bone, at every width" {
@@ -187,7 +184,7 @@ test "a screen reader is told a record's bone, at every width" {
   settle(tab)
   for width in [1300, 1100, 800, 560, 360] {
     tab.resize(width, 800)
-    expect tab.texts(css(".award")) == ["held on 194"]
+    expect awards(tab) == ["held on 194"]
     expect not tab.overflows_horizontally(css("html"))
   }
 }
@@ -202,7 +199,7 @@ test "a thrifty record in one tab survives a wasteful one in another" {
   thrifty.click("Skip to the end")
   wasteful.click("Skip to the end")
   expect caption(thrifty).ends_with("earns a gold star.")
-  expect awards(wasteful) == ["86"] and wasteful.count(css(".thrifty")) == 1
+  expect awards(wasteful) == ["held thriftily on 86"] and wasteful.count(css(".thrifty")) == 1
 }
 
 test "exactly the thrifty amount earns a gold star, both in the ending and on the autumn's tab" {
@@ -222,7 +219,7 @@ test "each autumn's record is judged by its own thrifty amount" {
   var earned = Records()
   for year, rules in [crown, geese] { earned.note(year, parsed(rules), none) }
   tab = open_with("antlers.records", json.encode(earned))
-  expect tab.texts(css(".award")) == ["held on 121", "held thriftily on 140"]
+  expect awards(tab) == ["held on 121", "held thriftily on 140"]
   expect tab.texts(css(".thrifty small")) == ["140"]
 }
 
@@ -234,7 +231,7 @@ test "a record whose rules don't hold the sky earns nothing, and doesn't block o
   tab.type("Rule 2, condition 2, amount", "3")
   settle(tab)
   tab.reload()
-  expect awards(tab) == ["194"]
+  expect awards(tab) == ["held on 194"]
 }
 
 test "holding the last autumn that was left ends the fable" {

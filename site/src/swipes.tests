@@ -2,20 +2,14 @@
 import random
 import test_tabs { BrowserTab, css, wait }
 import ./helpers {
-  caption, figures, link_to, moves, new_sky, open_phone, pixel, settle, tally, title,
+  caption, figures, link_to, moves, open_my_crown, open_phone, open_with_rules, pixel, settle,
+  tally, title,
 }
 import ./model/samples { fork_text }
 
 with test_tabs
 
 const fork = "Rule 3, move, amount"
-
-fn open_my_forks() -> BrowserTab {
-  tab = open_phone()
-  tab.store(:local, "antlers.draft", `{"year":0,"rules":"` + fork_text + `"}`)
-  tab.visit("/")
-  tab
-}
 
 fn scrolled(tab: BrowserTab) -> F64 { -tab.bounding_box(css("html")).y }
 
@@ -36,7 +30,7 @@ fn swipe(tab: BrowserTab, target: Str, share: F64, across: F64, down: F64) -> F6
 
 test "a swipe up from a slider scrolls, and leaves my rules and Undo alone" {
   set_time_limit(2m)
-  tab = open_my_forks()
+  tab = open_with_rules(fork_text, on_phone: true)
   expect swipe(tab, fork, 0.8, 0.0, -150.0) > 100.0
   expect tab.value(fork) == "31" and tally(tab)[0] == "120 of 200" and tab.is_disabled("Undo")
   tab.type(fork, "32")
@@ -64,7 +58,7 @@ test "scrolling through a friend's rules leaves them borrowed, and a sideways dr
 
 test "a slanting swipe scrolls if it's more up than sideways, and otherwise slides" {
   set_time_limit(2m)
-  tab = open_my_forks()
+  tab = open_with_rules(fork_text, on_phone: true)
   expect swipe(tab, fork, 0.8, -55.0, -60.0) > 0.0 and tab.value(fork) == "31"
   expect swipe(tab, fork, 0.8, -60.0, -55.0) == 0.0 and tab.value(fork) == "44"
   tab.click("Undo")
@@ -73,7 +67,7 @@ test "a slanting swipe scrolls if it's more up than sideways, and otherwise slid
 
 test "a slider stays put under a finger until that taps it, and the keys and the mouse still work" {
   set_time_limit(2m)
-  tab = open_my_forks()
+  tab = open_with_rules(fork_text, on_phone: true)
   _ = swipe(tab, fork, 0.8, 0.0, -150.0)
   box = tab.bounding_box(fork)
   for is_interrupted in [true, false] {
@@ -93,7 +87,7 @@ test "a slider stays put under a finger until that taps it, and the keys and the
 
 test "a finger still moves a rule, by resting on its handle or by tapping it and then a place" {
   set_time_limit(2m)
-  tab = open_my_forks()
+  tab = open_with_rules(fork_text, on_phone: true)
   handle = "Move thicken"
   bring(tab, scrolled(tab) + tab.bounding_box(handle).y)
   tab.finger_down(handle, 10.0, 10.0)
@@ -108,8 +102,7 @@ test "a finger still moves a rule, by resting on its handle or by tapping it and
 
 test "a finger on a star drags it and doesn't scroll, and a pinch there moves no star" {
   set_time_limit(2m)
-  tab = open_my_forks()
-  new_sky(tab)
+  tab = open_my_crown(rules: fork_text, on_phone: true)
   (x, y) = pixel(tab, -8.0, 10.0)
   tab.finger_down(css("canvas"), x, y)
   tab.finger_move(css("canvas"), x, pixel(tab, -8.0, 13.0).1)
@@ -125,8 +118,7 @@ test "a finger on a star drags it and doesn't scroll, and a pinch there moves no
 
 test "a swipe from the picture doesn't enter what I've half typed" {
   set_time_limit(2m)
-  tab = open_my_forks()
-  new_sky(tab)
+  tab = open_my_crown(rules: fork_text, on_phone: true)
   tab.type("Ration", "25")
   expect swipe(tab, css("canvas"), 0.5, 0.0, -100.0) > 0.0 and tab.is_disabled("Undo")
 }
@@ -139,9 +131,8 @@ fn everything(tab: BrowserTab) -> List<Text> {
 // This finds the controls for itself, so it also covers any that are added later.
 test "a swipe up or down only scrolls, wherever it starts" {
   set_time_limit(4m)
-  tab = open_my_forks()
+  tab = open_my_crown(rules: fork_text, on_phone: true)
   part = each("Rules", "Stars")
-  new_sky(tab)
   for target in [part, "Let the sky settle", "Pause"] { tab.click(target) }
   before = everything(tab)
   var rng = random.new(1)

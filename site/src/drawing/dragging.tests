@@ -1,6 +1,8 @@
 import random
-import test_tabs { BrowserTab, becomes_true, css, open_blank_tab, open_tab, wait }
-import ../helpers { figures, moves, new_sky, open_phone, pick, pixel, settle, tally, title }
+import test_tabs { BrowserTab, becomes_true, css, open_tab, wait }
+import ../helpers {
+  figures, moves, new_sky, open_my_crown, open_phone, pick, pixel, settle, tally, title,
+}
 
 with test_tabs
 
@@ -11,8 +13,7 @@ fn point(tab: BrowserTab, across: F64, up: F64) {
 
 // In a new sky from the Crown, Haw is at (-2, 11), and Rowan at (-5, 13).
 fn pick_up_haw() -> BrowserTab {
-  tab = open_tab("/")
-  new_sky(tab)
+  tab = open_my_crown()
   point(tab, -2.0, 11.0)
   tab.pointer_down()
   tab
@@ -72,8 +73,7 @@ test "a drag is called off if another tab changes the sky" {
 }
 
 test "a click on a fallen star leaves the replay open, and dragging it into the sky closes it" {
-  tab = open_tab("/")
-  new_sky(tab)
+  tab = open_my_crown()
   settle(tab)
   point(tab, 8.0, -9.53)
   tab.pointer_down()
@@ -97,9 +97,7 @@ test "an autumn's stars can't be dragged" {
 
 test "on a phone, a finger drags a star from just beside it, unless the touch is interrupted" {
   set_time_limit(2m)
-  tab = open_blank_tab()
-  tab.add_touch_screen()
-  tab.resize(390, 800)
+  tab = open_phone(height: 800)
   tab.visit("/")
   new_sky(tab)
   (from, to) = (pixel(tab, 9.0, 10.0), pixel(tab, 7.0, 4.0))
@@ -129,15 +127,10 @@ test "a tap that slips shows a star's figures and leaves it, but a drag may end 
   expect figures(tab, "Ember") == "-8 9 2"
 }
 
-// The mouse, or a finger on a phone, over the picture of a new sky from the Crown.
+// The mouse, or a finger on a phone, over the picture of my Crown.
 data Hand { tab: BrowserTab, is_finger: Bool }
 
-fn Hand.new(is_finger: Bool) -> Hand {
-  tab = if is_finger { open_phone() } else { open_blank_tab() }
-  tab.visit("/")
-  new_sky(tab)
-  Hand { tab, is_finger }
-}
+fn Hand.new(is_finger: Bool) -> Hand { Hand { tab: open_my_crown(on_phone: is_finger), is_finger } }
 
 fn Hand.press(self, at: (F64, F64)) {
   if @is_finger { return @tab.finger_down(css("canvas"), at.0, at.1) }

@@ -1,5 +1,8 @@
-import test_tabs { BrowserTab, TestColor, css, open_blank_tab, open_tab }
-import ../helpers { caption, color_at, fill, new_sky, open_with_rules, pixel, settle, title }
+import test_tabs { BrowserTab, TestColor, css, open_tab }
+import ../helpers {
+  caption, color_at, fill, new_sky, open_my_crown, open_phone, open_with_rules, pixel, settle,
+  title,
+}
 import ../model/autumns { autumns }
 import ../model/patterns { first_rules }
 import ../model/samples { parsed, twin_text }
@@ -209,8 +212,7 @@ test "a rule's own branches are picked out while it's pointed at" {
 }
 
 test "a tapped star keeps its note after the finger lifts" {
-  tab = open_blank_tab()
-  tab.add_touch_screen()
+  tab = open_phone(width: 1280, height: 800)
   tab.visit("/")
   (x, y) = pixel(tab, 8.0, 10.0)
   tab.finger_down(css("canvas"), x, y)
@@ -281,8 +283,7 @@ test "a branch that the keys chose has its note in the picture, until an Undo ta
 
 test "two stars of mine share a tip, where both can be read, until one is a stone heavier" {
   set_time_limit(2m)
-  tab = open_with_rules(twin_text)
-  new_sky(tab)
+  tab = open_my_crown(rules: twin_text)
   for name in ["Haw", "Sloe", "Bramble", "Cinder"] { tab.click("Remove {name}") }
   fill(tab, "Ration", "60")
   for (number, name, across, weight) in [(1, "Castor", "4", "4"), (2, "Pollux", "6", "2")] {

@@ -1,9 +1,8 @@
-import test_tabs { BrowserTab, css, open_tab }
+import test_tabs { css, open_tab }
 import ../helpers {
-  can_challenge, caption, copy_address, figures, fill, listed_skies, moves, new_sky, pick, settle,
-  tally, title, twins_link,
+  anns_sky, can_challenge, caption, copy_address, figures, fill, listed_skies, moves, new_sky,
+  open_held_crown, open_my_crown, pick, settle, tally, title, twins_link,
 }
-import ../my_skies { anns_sky, open_anns_sky }
 
 with test_tabs
 
@@ -76,7 +75,7 @@ test "a damaged link says so" {
 
 test "a challenge is only offered while I have a record for that very sky" {
   set_time_limit(2m)
-  tab = open_anns_sky()
+  tab = open_held_crown(name: anns_sky)
   expect can_challenge(tab)
   fill(tab, "Cinder, weight", "9")
   expect not can_challenge(tab)
@@ -86,7 +85,7 @@ test "a challenge is only offered while I have a record for that very sky" {
 
 test "a friend takes up my challenge with their own rules, and earns gold at the mark" {
   set_time_limit(4m)
-  mine = open_anns_sky()
+  mine = open_held_crown(name: anns_sky)
 
   // The mark is my record, and not what the rules in my editor use.
   pick(mine, "Coral")
@@ -125,7 +124,7 @@ test "a friend takes up my challenge with their own rules, and earns gold at the
 
 test "my antlers hold my sky for a friend, but are borrowed, and bring no mark" {
   set_time_limit(2m)
-  friend = open_tab(copy_address(open_anns_sky(), "My antlers"), browser: "friend")
+  friend = open_tab(copy_address(open_held_crown(name: anns_sky), "My antlers"), browser: "friend")
   friend.reload()
   settle(friend)
   expect title(friend) == "Held: {anns_sky}"
@@ -139,8 +138,7 @@ test "my antlers hold my sky for a friend, but are borrowed, and bring no mark" 
 test "names of any characters, and of any size in bytes, come through a link" {
   set_time_limit(2m)
   name = each(`"#?=+%25\ <b>,]`, "👩‍👩‍👧".repeat(24), "z{"\u{301}".repeat(4000)}")
-  mine = open_tab("/")
-  new_sky(mine)
+  mine = open_my_crown()
   for field in ["Name", "Star 1, name"] {
     mine.type(field, "")
     mine.paste(field, name)

@@ -1,13 +1,9 @@
 import test_tabs { BrowserTab, css, open_tab, role }
-import ../helpers { figures, fill, listed_skies, moves, new_sky, settle, tally, title }
+import ../helpers {
+  figures, fill, listed_skies, moves, new_sky, open_my_crown, settle, tally, title,
+}
 
 with test_tabs
-
-fn open_new_sky() -> BrowserTab {
-  tab = open_tab("/")
-  new_sky(tab)
-  tab
-}
 
 fn star_names(tab: BrowserTab) -> List<Text> {
   List.filled_by(tab.count(css(".star[role=group]")), at => tab.value("Star {at + 1}, name"))
@@ -15,7 +11,7 @@ fn star_names(tab: BrowserTab) -> List<Text> {
 
 test "each field makes its own edit, which outlasts a reload and leaves the rules and the Crown alone" {
   set_time_limit(2m)
-  tab = open_new_sky()
+  tab = open_my_crown()
   fill(tab, "Name", "  Ann’s 100% sky, & more? ")
   fill(tab, "Ration", "400")
   fill(tab, "Haw, across", "-3")
@@ -35,7 +31,7 @@ test "each field makes its own edit, which outlasts a reload and leaves the rule
 
 test "an edit that would break a limit changes nothing, and says why" {
   set_time_limit(2m)
-  tab = open_new_sky()
+  tab = open_my_crown()
   settle(tab)
   for (field, typed, why) in [
     ("Haw, up", "14", "Stars hang from −11 to 11 across, and 3 to 13 up."),
@@ -57,7 +53,7 @@ test "an edit that would break a limit changes nothing, and says why" {
 
 test "a thirteenth star is refused, and so is removing one of the last two" {
   set_time_limit(2m)
-  tab = open_new_sky()
+  tab = open_my_crown()
   for _ in 0..7 { tab.press_in("Add a star", "enter") }
   expect star_names(tab).size == 12 and tab.is_visible("A sky has room for only 12 stars.")
   tab.focus("Remove Ember")
@@ -67,7 +63,7 @@ test "a thirteenth star is refused, and so is removing one of the last two" {
 }
 
 test "an edit by the arrow keys closes the replay, and the form fits a phone" {
-  tab = open_new_sky()
+  tab = open_my_crown()
   tab.resize(360, 700)
   settle(tab)
   tab.press_in("Haw, up", "down")
@@ -77,7 +73,7 @@ test "an edit by the arrow keys closes the replay, and the form fits a phone" {
 
 test "Undo and Redo go through rules and skies in one order, and show the sky that they change" {
   set_time_limit(2m)
-  tab = open_new_sky()
+  tab = open_my_crown()
   fill(tab, "Name", "First")
   for target in ["Rules", "Delete rule 1"] { tab.click(target) }
   new_sky(tab)
@@ -96,7 +92,7 @@ test "Undo and Redo go through rules and skies in one order, and show the sky th
 }
 
 test "the keys undo an edit from its own field, unless I'm still typing there" {
-  tab = open_new_sky()
+  tab = open_my_crown()
   fill(tab, "Cinder, weight", "9")
   tab.press("control+z")
   expect figures(tab, "Cinder") == "8 10 2"
@@ -107,7 +103,7 @@ test "the keys undo an edit from its own field, unless I'm still typing there" {
 }
 
 test "a number that isn't whole changes nothing, and says why" {
-  tab = open_new_sky()
+  tab = open_my_crown()
   tab.type("Haw, up", each("9.5", "", "-"))
   tab.press("tab")
   expect figures(tab, "Haw") == "-2 11 2" and tab.is_disabled("Undo")
@@ -145,7 +141,7 @@ test "two tabs each keep the other's sky, and the edits to it" {
 
 test "another tab's edit to the same sky closes my replay, and my Undo doesn't lose it" {
   set_time_limit(2m)
-  tab = open_new_sky()
+  tab = open_my_crown()
   fill(tab, "Haw, weight", "5")
   settle(tab)
   other = open_tab("/")
@@ -158,10 +154,10 @@ test "another tab's edit to the same sky closes my replay, and my Undo doesn't l
 
 test "another tab's work on a different sky leaves my replay and my Undo alone" {
   set_time_limit(2m)
-  tab = open_new_sky()
+  tab = open_my_crown()
   fill(tab, "Haw, weight", "5")
   settle(tab)
-  other = open_new_sky()
+  other = open_my_crown()
   fill(other, "Name", "Other")
   expect title(tab) == "Fallen: My sky"
   tab.click("Undo")

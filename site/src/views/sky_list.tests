@@ -1,5 +1,5 @@
 import test_tabs { BrowserTab, css, open_tab, role }
-import ../helpers { listed_skies, moves, new_sky, pick, settle, tally, title }
+import ../helpers { listed_skies, moves, new_sky, open_my_crown, pick, settle, tally, title }
 
 with test_tabs
 
@@ -42,8 +42,7 @@ test "two tabs that both make skies list them all, oldest first" {
 
 test "a sky is only deleted once I've confirmed, and then every tab goes back to an autumn" {
   set_time_limit(2m)
-  tab = open_tab("/")
-  new_sky(tab)
+  tab = open_my_crown()
   other = open_tab("/")
   settle(other)
   for target in ["My skies", "Delete My sky", "Cancel"] { tab.click(target) }
@@ -78,8 +77,7 @@ test "the keys go from my sky back to the autumns" {
 }
 
 test "an autumn's link opens that autumn, though my sky was on show" {
-  tab = open_tab("/")
-  new_sky(tab)
+  tab = open_my_crown()
   tab.visit("/?autumn=2&rules=fork%2030")
   expect title(tab) == "Autumn 2: The Geese" and moves(tab) == ["fork"]
 }
