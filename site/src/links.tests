@@ -1,3 +1,4 @@
+import json
 import random
 import test_tabs { BrowserTab, css, open_blank_tab, open_tab }
 import ./helpers {
@@ -86,6 +87,14 @@ test "a link's rules are borrowed even when nothing can be saved" {
   tab.visit(link_to(1, fork_text))
   settle(tab)
   expect caption(tab).ends_with("so they set no record.") and awards(tab).is_empty()
+}
+
+// A tab that's reloaded may find what an earlier version of the page left there.
+test "what's borrowed is kept in the tab under the same keys, and in the same form, as ever" {
+  tab = open_tab(link_to(1, fork_text))
+  expect tab.stored(:session, "antlers.borrowed") == json.quote(fork_text)
+  pages = tab.stored(:session, "antlers.loans") else ""
+  expect pages.starts_with(`{"by_page":{"`) and pages.ends_with(":{json.quote(fork_text)}\}\}")
 }
 
 test "rules that are borrowed in one tab can be my own in another" {

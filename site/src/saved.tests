@@ -2,11 +2,11 @@ import json
 import random
 import test_tabs { BrowserTab, css, open_tab, role, wait }
 import ./helpers {
-  awards, caption, earlier_entries, moves, open_phone, open_with, open_with_rules, pick, save_rules,
-  settle, tally, title,
+  awards, caption, earlier_entries, listed_skies, moves, new_sky, open_phone, open_with,
+  open_with_rules, pick, save_rules, settle, tally, title,
 }
 import ./model/patterns { answers }
-import ./model/samples { fork_text, parsed, thrifty_text }
+import ./model/samples { fork_text, forks_at, parsed, thrifty_text }
 
 with test_tabs
 
@@ -263,6 +263,62 @@ test "the fable doesn't end while any autumn is left" {
   tab.click("Show me an answer")
   settle(tab)
   expect caption(tab).ends_with("A thrifty stag could do it with 140.")
+}
+
+// These are the very texts that the page saved in January 2027, so they mustn't follow the code.
+test "what an earlier page saved still opens" {
+  set_time_limit(2m)
+  id = "01a40051-6a80-753f-bf9f-8220c8f8938c"
+  coral = "if forked 3 and longer 3 then rest, if beam and thinner 4 then thicken, "
+    + "if longer 3 then fork 24, bend_up 5"
+  stars = `{"name":"Ember","across":-8,"up":10,"weight":2},`
+    + `{"name":"Rowan","across":-5,"up":13,"weight":1},`
+    + `{"name":"Haw","across":-2,"up":11,"weight":2},`
+    + `{"name":"Sloe","across":2,"up":11,"weight":2},`
+    + `{"name":"Bramble","across":5,"up":13,"weight":1},`
+    + `{"name":"Cinder","across":8,"up":10,"weight":2}`
+  tab = open_tab("/")
+  tab.store(:local, "antlers.shown", json.quote(id))
+  tab.store(
+    :local,
+    "antlers.draft",
+    json.fill(`{"year":0,"rules":?,"set_aside":[?]}`, coral, forks_at(32)),
+  )
+  tab.store(
+    :local,
+    "antlers.records",
+    json.fill(`{"bests":[[0,{"bone":124,"rules":?}]]}`, forks_at(32)),
+  )
+  tab.store_file(
+    "antlers.skies/{id}",
+    (`{"name":"Ring","ration":200,"stars":[` + stars + "]}").bytes,
+  )
+  tab.store_file(
+    "antlers.scores/[200,[[-8,10,2],[-5,13,1],[-2,11,2],[2,11,2],[5,13,1],[8,10,2]]]",
+    json.fill(`{"rules":?,"mark":130}`, forks_at(32)).bytes,
+  )
+  tab.reload()
+  expect title(tab) == "Ring" and listed_skies(tab) == ["Ring mark 130 held thriftily on 124"]
+  tab.click("Crown held on 124")
+  expect shown_rules(tab) == coral
+  pick(tab, "My earlier rules 1")
+  expect shown_rules(tab) == forks_at(32)
+}
+
+test "a record keeps its rules when others only tie with it" {
+  set_time_limit(2m)
+  place = each("autumn", "sky")
+  tab = open_with_rules(forks_at(32))
+  if place == "sky" { new_sky(tab) }
+  for angle in ["32", "33"] {
+    if place == "sky" { tab.click("Rules") }
+    tab.type("Rule 3, move, amount", angle)
+    settle(tab)
+    expect caption(tab).starts_with("All 6 stars rest on 124 units of bone.")
+  }
+
+  pick(tab, "My best for this {place}")
+  expect tab.value("Rule 3, move, amount") == "32"
 }
 
 test "a damaged draft gives a fresh start" {

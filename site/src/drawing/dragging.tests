@@ -1,7 +1,7 @@
 import random
 import test_tabs { BrowserTab, becomes_true, css, open_tab, wait }
 import ../helpers {
-  figures, moves, new_sky, open_my_crown, open_phone, pick, pixel, settle, tally, title,
+  figures, fill, moves, new_sky, open_my_crown, open_phone, pick, pixel, settle, tally, title,
 }
 
 with test_tabs
@@ -201,6 +201,31 @@ fn Hand.drag(self, from: (F64, F64), to: (F64, F64)) {
   @press(pixel(@tab, from.0, from.1))
   @move(pixel(@tab, to.0, to.1))
   @lift()
+}
+
+test "a pick, a name or a drag that changes nothing leaves nothing to undo" {
+  set_time_limit(2m)
+  hand = Hand(false)
+  tab = hand.tab
+  pick(tab, "Red deer")
+  fill(tab, "Name", " My sky ")
+  hand.press(pixel(tab, -8.0, 10.0))
+  for up in [7.0, 10.0] { hand.move(pixel(tab, -8.0, up)) }
+  hand.lift()
+  expect tab.value("Name") == "My sky" and figures(tab, "Ember") == "-8 10 2"
+  expect tab.is_disabled("Undo")
+}
+
+test "a star is picked up from further away than its note shows" {
+  set_time_limit(2m)
+  hand = Hand(false)
+  tab = hand.tab
+  hand.move(pixel(tab, -9.2, 10.0))
+  expect tab.count(css(".note")) == 0
+  for (across, ember) in [(-9.6, "-8 10 2"), (-9.2, "-8 7 2")] {
+    hand.drag((across, 10.0), (across, 7.0))
+    expect figures(tab, "Ember") == ember
+  }
 }
 
 test "a drag after typing, without Enter, keeps both, as two steps" {

@@ -2,7 +2,7 @@ import ../model/autumns { Autumn, autumns }
 import ../model/hanging { drawn_sky }
 import ../model/patterns { answers }
 import ../model/plain_growth { lively_rules }
-import ../model/samples { hung, twin_rules }
+import ../model/samples { crowding_text, crown, hung, parsed, twin_rules }
 import ../model/skies { Sky }
 import ../model/stars { star_at }
 import ../model/trial { spikes }
@@ -16,6 +16,16 @@ test "stars that share a tip pile up, so that none is hidden" {
   lights = seated(trial, 0, pose.growing(trial.growth, 1.0))
   expect lights[0].place.x == lights[1].place.x
   expect (lights[0].place.y - lights[1].place.y).is_near(2.0 * star_radius(1), 0.001)
+}
+
+test "stars on neighboring tips may overlap under an autumn, but not under the same sky of mine" {
+  rules = parsed(crowding_text)
+  (autumn, is_overlapping) = each((autumns[0], true), (crown().autumn(), false))
+  trial = Trial(autumn, rules)
+  lights = seated(trial, 0, pose.loaded(trial, none, 0, 1.0))
+  (haw, sloe) = (lights[2], lights[3])
+  room = star_radius(haw.weight) + star_radius(sloe.weight)
+  expect ((haw.place - sloe.place).length() < room - 0.001) == is_overlapping
 }
 
 // Where a star lands doesn't depend on the rules, and with none they all fall.

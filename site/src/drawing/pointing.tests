@@ -1,12 +1,12 @@
+import ../model/samples { crowding_text }
 import ../model/trial { tried }
 import ../replay/timeline { Cue }
+import ./dragging
 import ./scene { Light }
 import ./staging
 
 test "each of two stars that overlap on neighboring tips can be pointed at" {
-  rules = "if perch then rest, if beam and thinner 3 then thicken, "
-    + "if longer 5 and fewer 2 then fork 56, seek 5"
-  scene = staging.replaying(tried(0, rules), Cue { event: :bearing, progress: 1.0 })
+  scene = staging.replaying(tried(0, crowding_text), Cue { event: :bearing, progress: 1.0 })
   (haw, sloe) = (scene.lights[2].place, scene.lights[3].place)
   expect (haw - sloe).length() < 0.4
   expect subject_at(scene, haw) == :star(2) and subject_at(scene, sloe) == :star(3)
@@ -25,4 +25,10 @@ test "however stars crowd, a number points to its own star, or to one painted ri
     topmost = lights.find_last_where(it => it.place == light.place) else panic("it's among them")
     expect subject_at(scene, light.place) == :star(topmost)
   }
+}
+
+test "midway between two stars, the note is the later one's, and a drag takes the earlier" {
+  lights = [-0.2, 0.2].map(x => Light { place: Vector { x }, weight: 1 })
+  scene = Scene { bones: [], lights, figure: [] }
+  expect subject_at(scene, Vector {}) == :star(1) and dragging.star_near(scene, Vector {}) == 0
 }

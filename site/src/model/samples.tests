@@ -23,6 +23,10 @@ pub const fork_rules: List<Rule> = parsed(fork_text)
 pub const thrifty_text = "if perch then rest, if beam and thinner 3 then thicken, "
   + "if longer 5 and fewer 2 then fork 25, seek 5"
 
+// These put the Crown's Haw and Sloe on two tips that almost touch.
+pub const crowding_text = "if perch then rest, if beam and thinner 3 then thicken, "
+  + "if longer 5 and fewer 2 then fork 56, seek 5"
+
 // These hold the Twins on 36, with both on one tip.
 pub const twin_text = "if above 4 then rest, if thinner 3 then thicken, bend_up 3"
 pub const twin_rules: List<Rule> = parsed(twin_text)

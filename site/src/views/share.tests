@@ -1,7 +1,7 @@
 import test_tabs { css, open_tab }
 import ../helpers {
-  anns_sky, can_challenge, caption, copy_address, figures, fill, listed_skies, moves, new_sky,
-  open_held_crown, open_my_crown, pick, settle, tally, title, twins_link,
+  anns_sky, can_challenge, caption, copy_address, crown_link, figures, fill, listed_skies, moves,
+  new_sky, open_held_crown, open_my_crown, pick, settle, tally, title, twins_link,
 }
 
 with test_tabs
@@ -71,6 +71,18 @@ test "a damaged link says so" {
   tab = open_tab(each("/?autumn=8&rules=rest", "/?autumn=1&rules=if%20be", "/?rules=rest"))
   expect tab.is_visible("That link is damaged, so here are your own rules.")
   expect moves(tab).size == 5
+}
+
+test "an address with an autumn is only a link if it has rules, and is never a sky's" {
+  (address, name, bone, rules) = each(
+    ("/?autumn=2", "Autumn 1: The Crown", "108 of 200", 5),
+    ("/?autumn=1&rules=", "Autumn 1: The Crown", "2 of 200", 0),
+    (crown_link("autumn=2&rules=extend&mark=130", 200), "Autumn 2: The Geese", "220 of 220", 1),
+    (crown_link("autumn=2&mark=130", 200), "Autumn 1: The Crown", "108 of 200", 5),
+  )
+  tab = open_tab(address)
+  expect title(tab) == name and tally(tab)[0] == bone and moves(tab).size == rules
+  expect tab.count(css(".toast")) == 0 and listed_skies(tab).is_empty()
 }
 
 test "a challenge is only offered while I have a record for that very sky" {

@@ -1,4 +1,4 @@
-import test_tabs { BrowserTab, css, open_tab, role }
+import test_tabs { BrowserTab, css, open_tab, role, wait }
 import ../helpers {
   figures, fill, listed_skies, moves, new_sky, open_my_crown, settle, tally, title,
 }
@@ -51,6 +51,17 @@ test "an edit that would break a limit changes nothing, and says why" {
   expect tab.count(css(".complaint")) == 0
 }
 
+test "the reason for a refusal stays for six seconds, however soon it follows another" {
+  tab = open_my_crown()
+  fill(tab, "Ration", "19")
+  wait(4s)
+  fill(tab, "Ember, weight", "10")
+  wait(4s)
+  expect tab.texts(css(".complaint")) == ["A star weighs from 1 to 9 stones."]
+  wait(3s)
+  expect tab.count(css(".complaint")) == 0
+}
+
 test "a thirteenth star is refused, and so is removing one of the last two" {
   set_time_limit(2m)
   tab = open_my_crown()
@@ -89,6 +100,31 @@ test "Undo and Redo go through rules and skies in one order, and show the sky th
   for _ in 0..2 { tab.click("Redo") }
   tab.reload()
   expect title(tab) == "My sky" and tally(tab)[0].ends_with(" of 99") and moves(tab).size == 4
+}
+
+test "a sky's edit parts two slides of one slider, and a new edit ends Redo" {
+  set_time_limit(2m)
+  tab = open_my_crown()
+  tab.click("Rules")
+  for angle in ["41", "42"] { tab.type("Rule 3, move, amount", angle) }
+  tab.click("Stars")
+  fill(tab, "Ration", "150")
+  tab.click("Rules")
+  for angle in ["43", "44"] { tab.type("Rule 3, move, amount", angle) }
+  for (step, angle, ration) in [
+    ("Undo", "42", 150),
+    ("Undo", "42", 200),
+    ("Undo", "40", 200),
+    ("Redo", "42", 200),
+  ] {
+    tab.click(step)
+    expect tab.value("Rule 3, move, amount") == angle and tally(tab)[0].ends_with(" of {ration}")
+    expect tab.is_disabled("Undo") == (angle == "40") and tab.is_enabled("Redo")
+  }
+
+  tab.click("Stars")
+  fill(tab, "Name", "Ring")
+  expect tab.is_disabled("Redo")
 }
 
 test "the keys undo an edit from its own field, unless I'm still typing there" {
