@@ -42,15 +42,12 @@ pub live saved_sky: Sky? = if @sky_id is some(id) { my_skies.get(id) } else { no
 pub live sky: Sky? = if @preview is some(dragged) { dragged } else { @saved_sky }
 pub live is_loading = my_skies.is_loading and (@sky_id is not none or links.is_sky_in_address())
 
-live autumn = match @sky {
-  some(mine) => {
-    score = my_skies.score(mine)
-    mine.autumn(mark: score.mark, record: score.best(mine)?.bone)
-  }
-  none => autumns[@year]
+live puzzle = match @sky {
+  some(mine) => mine.puzzle(mark: my_skies.score(mine).mark)
+  none => autumns[@year].puzzle()
 }
 
-pub live trial = Trial(@autumn, @rules)
+pub live trial = Trial(@puzzle, @rules)
 pub live is_borrowed = saved.is_borrowed(@rules)
 
 // Back and Forward may return to a page without loading it again.
@@ -121,7 +118,7 @@ pub fn show_sky(id: Text) {
   after_change(@version)
 }
 
-pub fn start_sky() { show_sky(my_skies.add(skies.copy_of(@autumn))) }
+pub fn start_sky() { show_sky(my_skies.add(skies.copy_of(@puzzle))) }
 
 pub fn delete_sky(id: Text) {
   my_skies.delete(id)

@@ -21,10 +21,10 @@ const landing_gap = 1.04
 
 // Each star, on its tip or on the ground. `bones` has every branch.
 pub fn seated(trial: Trial, stage: Int, bones: [Bone]) -> List<Light> {
-  claim result.size == trial.autumn.stars.size
-  claim every index, light in result { light.weight == trial.autumn.stars[index].weight }
+  claim result.size == trial.puzzle.stars.size
+  claim every index, light in result { light.weight == trial.puzzle.stars[index].weight }
 
-  (on_tips, on_ground) = (perches(trial, stage, bones), landings(trial.autumn.stars))
+  (on_tips, on_ground) = (perches(trial, stage, bones), landings(trial.puzzle.stars))
   var lights = List<Light>()
   for index, seat in trial.stages[stage].seats {
     weight = seat.star.weight
@@ -40,36 +40,53 @@ pub fn seated(trial: Trial, stage: Int, bones: [Bone]) -> List<Light> {
 
 data Perched { star: Int, tip: Int, place: Vector, radius: F64 }
 
-// The places of the stars that have tips, by their positions in the sky's list. Stars that share a
-// tip pile up on it. The player's may crowd together or hang at the very edge, so those also pile
-// up on neighboring tips, and are kept inside the picture.
+// The places of the stars that have tips, by their positions in the sky's list.
 fn perches(trial: Trial, stage: Int, bones: [Bone]) -> Map<Int, Vector> {
-  is_mine = trial.autumn.is_mine
+  var stars = on_their_tips(trial, stage, bones)
+  match trial.puzzle.kind {
+    // An autumn's stars only make room for those that share their tip.
+    :autumn(_, _) => pile_up(edit stars, (lower, upper) => lower.tip == upper.tip)
+
+    // The player's may crowd together, or hang at the very edge of the picture.
+    :own_sky(_) => {
+      keep_within_sides(edit stars)
+      pile_up(edit stars, (_, _) => true)
+      press_into_view(edit stars)
+    }
+  }
+
+  Map.of(stars, it => (it.star, it.place))
+}
+
+// They're listed from the lowest tip up. That goes by how the tips grew, so that the order doesn't
+// change as they sag.
+fn on_their_tips(trial: Trial, stage: Int, bones: [Bone]) -> List<Perched> {
   var stars = List<Perched>()
   for star, seat in trial.stages[stage].seats {
     tip = seat.tip else continue
     radius = star_radius(seat.star.weight)
-    var place = bones[tip].end - Vector { y: radius }
-    if is_mine {
-      place.x = place.x.clamp(radius - widest_in_view, widest_in_view - radius)
-    }
-
-    stars.push(Perched { star, tip, place, radius })
+    stars.push(Perched { star, tip, place: bones[tip].end - Vector { y: radius }, radius })
   }
 
-  // They're piled from the lowest tip up. That goes by how the tips grew, so that the order doesn't
-  // change as they sag.
   stars.sort_by(it => trial.branches()[it.tip].end.y)
+  stars
+}
+
+// Lifts each star clear of the earlier ones that it `makes_room` for.
+fn pile_up(edit stars: List<Perched>, makes_room: fn(Perched, Perched) -> Bool) {
   for upper in 0..stars.size {
     for lower in 0..upper {
-      if not is_mine and stars[lower].tip != stars[upper].tip { continue }
+      if not makes_room(stars[lower], stars[upper]) { continue }
       rise = clearance(stars[lower], stars[upper]) else continue
       stars[upper].place.y = min(stars[upper].place.y, stars[lower].place.y - rise)
     }
   }
+}
 
-  if is_mine { press_into_view(edit stars) }
-  Map.of(stars, it => (it.star, it.place))
+fn keep_within_sides(edit stars: List<Perched>) {
+  for edit star in stars {
+    star.place.x = star.place.x.clamp(star.radius - widest_in_view, widest_in_view - star.radius)
+  }
 }
 
 // A pile that sticks out of the top of the picture is pressed down, from its highest star.

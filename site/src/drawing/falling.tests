@@ -1,7 +1,8 @@
-import ../model/autumns { Autumn, autumns }
+import ../model/autumns { autumns }
 import ../model/hanging { drawn_sky }
 import ../model/patterns { answers }
 import ../model/plain_growth { lively_rules }
+import ../model/puzzles { Puzzle }
 import ../model/samples { crowding_text, crown, hung, parsed, twin_rules }
 import ../model/skies { Sky }
 import ../model/stars { star_at }
@@ -12,7 +13,7 @@ import ./scene { Scene, point_radius }
 
 test "stars that share a tip pile up, so that none is hidden" {
   // With no rules, the right bud's tip is at (117, 64).
-  trial = Trial(Autumn { ..spikes(1, 1).autumn, stars: [star_at(120, 150), star_at(150, 200)] }, [])
+  trial = Trial(Puzzle { ..spikes(1, 1).puzzle, stars: [star_at(120, 150), star_at(150, 200)] }, [])
   lights = seated(trial, 0, pose.growing(trial.growth, 1.0))
   expect lights[0].place.x == lights[1].place.x
   expect (lights[0].place.y - lights[1].place.y).is_near(2.0 * star_radius(1), 0.001)
@@ -20,8 +21,8 @@ test "stars that share a tip pile up, so that none is hidden" {
 
 test "stars on neighboring tips may overlap under an autumn, but not under the same sky of mine" {
   rules = parsed(crowding_text)
-  (autumn, is_overlapping) = each((autumns[0], true), (crown().autumn(), false))
-  trial = Trial(autumn, rules)
+  (puzzle, is_overlapping) = each((autumns[0].puzzle(), true), (crown().puzzle(), false))
+  trial = Trial(puzzle, rules)
   lights = seated(trial, 0, pose.loaded(trial, none, 0, 1.0))
   (haw, sloe) = (lights[2], lights[3])
   room = star_radius(haw.weight) + star_radius(sloe.weight)
@@ -35,7 +36,7 @@ test "every fallen star of every autumn lies wholly inside a picture of any size
 ) {
   size = Vector { x: F64(width) + 1.0, y: F64(height) + 1.0 }
   for autumn in autumns {
-    trial = Trial(autumn, [])
+    trial = Trial(autumn.puzzle(), [])
     for light in seated(trial, 0, pose.growing(trial.growth, 1.0)) {
       middle = Camera {}.to_canvas(light.place, size)
       radius = point_radius(light.weight) * Camera {}.scale(size)
@@ -83,9 +84,9 @@ test "a star stays in the picture when its antler's sag lifts its tip out" {
 }
 
 fn expect_legible_throughout(seed: Int) {
-  autumn = drawn_sky(seed).autumn()
+  puzzle = drawn_sky(seed).puzzle()
   for rules in [[], twin_rules, lively_rules(seed), answers[seed.floor_mod(answers.size)]] {
-    trial = Trial(autumn, rules)
+    trial = Trial(puzzle, rules)
     for stage in 0..=trial.crack_count() {
       expect_legible(seated(trial, stage, pose.loaded(trial, none, stage, 1.0)))
     }
@@ -96,13 +97,13 @@ test "twelve of the heaviest stars land clear of each other, even from two colum
   side = each(-1, 1)
   stars =
     List.filled_by(12, at => hung("S{at}", side * (11 - at / 6 * 2), 3 + at % 6 * 2, weight: 9))
-  trial = Trial(Sky("Edge", 20, stars).autumn(), [])
+  trial = Trial(Sky("Edge", 20, stars).puzzle(), [])
   expect_legible(seated(trial, 0, pose.growing(trial.growth, 1.0)))
 }
 
 test "a pile at the top of the sky stays in the picture" {
   stars = List.filled_by(3, at => hung("S{at}", 2 * at - 2, 13, weight: 9))
-  trial = Trial(Sky("Top", 400, stars).autumn(), answers[0])
+  trial = Trial(Sky("Top", 400, stars).puzzle(), answers[0])
   expect trial.stages[0].held_count() == 3
 
   // Their tips are drawn together at the greatest height that a star can rest on.

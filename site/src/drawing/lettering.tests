@@ -7,7 +7,7 @@ import ./staging
 const canvas = Vector { x: 520.0, y: 530.0 }
 
 test "each star has its own weight written at its own place" {
-  labels = weights(staging.drafting(Trial(autumns[3], first_rules), none), canvas)
+  labels = weights(staging.drafting(Trial(autumns[3].puzzle(), first_rules), none), canvas)
   expect labels.map(label => (label.text, label.place.x, label.place.y)) == [
     ("1", 120.0, 105.0),
     ("9", 220.0, 105.0),
@@ -19,7 +19,7 @@ test "each star has its own weight written at its own place" {
 }
 
 test "a weight stays on its star as the camera closes in" {
-  var scene = staging.drafting(Trial(autumns[3], first_rules), none)
+  var scene = staging.drafting(Trial(autumns[3].puzzle(), first_rules), none)
   scene.camera = Camera { center: Vector { x: 2.0, y: -6.0 }, zoom: 2.0 }
   expect weights(scene, canvas)[5].place == Vector { x: 300.0, y: 305.0 }
 }

@@ -14,10 +14,10 @@ const sky_drop = 1.0
 const close_up = 2.6
 const amber = rgb(240, 176, 72)
 
-// There's a light for each of the autumn's stars, in order, and it has that star's weight.
+// There's a light for each of the puzzle's stars, in order, and it has that star's weight.
 spec fn shows_stars(trial: Trial, scene: Scene) -> Bool {
-  scene.lights.size == trial.autumn.stars.size
-    and every index, light in scene.lights { light.weight == trial.autumn.stars[index].weight }
+  scene.lights.size == trial.puzzle.stars.size
+    and every index, light in scene.lights { light.weight == trial.puzzle.stars[index].weight }
 }
 
 // The grown antlers under a sky that hasn't yet settled, with each star's reach marked.
@@ -30,7 +30,7 @@ pub fn waiting(trial: Trial) -> Scene {
     reach: if seat.tip is none { :loose } else { :caught },
   })
 
-  Scene { bones: pose.growing(trial.growth, 1.0), lights, figure: trial.autumn.figure }
+  Scene { bones: pose.growing(trial.growth, 1.0), lights, figure: trial.puzzle.figure }
 }
 
 // The waiting scene as it's shown while rules are written. The branches that `rule` grew or
@@ -87,7 +87,7 @@ fn settled(trial: Trial, stage: Int, bones: [Bone]) -> Scene {
   Scene {
     bones: bones.filter(bone => trial.stages[stage].standing[bone.branch]),
     lights: falling.seated(trial, stage, bones),
-    figure: trial.autumn.figure,
+    figure: trial.puzzle.figure,
     debris,
     sunk: sky_drop,
   }

@@ -39,7 +39,7 @@ test "a star that slipped ends up on its new tip, under the northern lights" {
 test "for any rules, every branch is drawn once, and no star jumps between chapters" (
   sketches: List<RuleSketch>,
 ) {
-  trial = Trial(autumns[0], rules_from(sketches))
+  trial = Trial(autumns[0].puzzle(), rules_from(sketches))
   events = Timeline(trial.crack_count()).chapters.map(chapter => chapter.event)
   for next in 1..events.size {
     before = replaying(trial, Cue { event: events[next - 1], progress: 1.0 })
@@ -137,5 +137,7 @@ test "each of eight cracks is shown with its own limb, colors and stars" {
 }
 
 test "for any rules and autumn, the replay shows each stage as it is" (seed: Int) {
-  for autumn in autumns { expect_every_stage(Trial(autumn, lively_rules(seed))) }
+  for autumn in autumns {
+    expect_every_stage(Trial(autumn.puzzle(), lively_rules(seed)))
+  }
 }

@@ -1,29 +1,30 @@
 // The skies that the stag has to hold, one for each autumn.
-import ./geometry { Point, hand }
+import ./puzzles { Puzzle, star }
 import ./stars { Star }
 
 pub data Autumn {
   constellation: Text,
   // Whether its name takes "are" and "have".
   is_plural: Bool,
-  // Whether the player hung this sky, and so could have given it any name.
-  is_mine: Bool = false,
   tale: Text,
   ration: Size,
-  // To hold the sky on this much bone, or less, is thrifty. For a sky of the player's that's its
-  // mark, if it has one.
-  thrifty: Int?,
+  // To hold the sky on this much bone, or less, is thrifty.
+  thrifty: Int,
   stars: List<Star>,
-  // The constellation's lines. Each runs through the stars at these positions in `stars`.
   figure: List<List<Int>>,
 }
 
-// Whether holding the sky on this much bone earns a gold star.
-pub fn Autumn.is_thrifty(self, bone: Int) -> Bool { @thrifty is some(most) and bone <= most }
+pub fn Autumn.puzzle(self) -> Puzzle {
+  claim result.ration == @ration and result.stars == @stars
+  claim every bone: Int { result.earns_gold(bone) == (bone <= @thrifty) }
 
-// `across` and `up` are in hands.
-pub fn star(name: Str, across: Int, up: Int, weight: u8) -> Star {
-  Star { name, place: Point { x: across * hand, y: up * hand }, weight }
+  Puzzle {
+    name: @constellation,
+    kind: :autumn(@thrifty, @is_plural),
+    ration: @ration,
+    stars: @stars,
+    figure: @figure,
+  }
 }
 
 const crown = Autumn {

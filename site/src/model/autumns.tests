@@ -1,3 +1,4 @@
+import ./geometry { hand }
 import ./samples { parsed }
 import ./trial { Trial }
 
@@ -15,8 +16,8 @@ const thrifty_answers: List<Text> = [
 test "every autumn can be held thriftily" {
   year = each(0..autumns.size)
   rules = parsed("if perch then rest, if beam and thinner {thrifty_answers[year]}")
-  trial = Trial(autumns[year], rules)
-  expect trial.is_held() and autumns[year].is_thrifty(trial.bone_used())
+  trial = Trial(autumns[year].puzzle(), rules)
+  expect trial.is_held() and trial.puzzle.earns_gold(trial.bone_used())
 }
 
 test "the sky is a hand lower every autumn" {

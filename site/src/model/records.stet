@@ -32,7 +32,7 @@ pub fn Records.best(self, year: Int) -> Earned? {
 
   // No star is given for a sky that isn't held, or for less bone than it takes.
   claim if result is some(earned) {
-    tried = Trial(autumns[year], earned.rules)
+    tried = Trial(autumns[year].puzzle(), earned.rules)
     tried.is_held() and tried.bone_used() == earned.bone
   }
 
@@ -43,7 +43,9 @@ pub fn Records.best(self, year: Int) -> Earned? {
 
   // No record that does hold its sky is passed over.
   claim if @bests.get(year) is some(saved) and notation.read(saved.rules) is some(rules) {
-    if Trial(autumns[year], rules).is_held() { result is some(earned) and earned.rules == rules }
+    if Trial(autumns[year].puzzle(), rules).is_held() {
+      result is some(earned) and earned.rules == rules
+    }
   }
 
   earned_by(year, try @bests.get(year))
@@ -52,7 +54,7 @@ pub fn Records.best(self, year: Int) -> Earned? {
 // What's saved may be from a version with other stars, or edited by hand, so it's tried afresh.
 fn earned_by(year: Int, saved: Best) -> Earned? {
   rules = try notation.read(saved.rules)
-  trial = Trial(try autumns.get(year), rules)
+  trial = Trial((try autumns.get(year)).puzzle(), rules)
   if trial.is_held() { Earned { bone: trial.bone_used(), rules } } else { none }
 }
 
@@ -61,7 +63,7 @@ fn earned_by(year: Int, saved: Best) -> Earned? {
 // someone else's link, if the tab was opened from one.
 pub fn Records.note(edit self, year: Int, rules: [Rule], borrowed: Text?) {
   require 0 <= year < autumns.size
-  spec tried = Trial(autumns[year], rules)
+  spec tried = Trial(autumns[year].puzzle(), rules)
   spec earlier = (old self).best(year)
   claim if tried.is_held()
       and borrowed != notation.write(rules)
@@ -84,7 +86,7 @@ pub fn Records.note(edit self, year: Int, rules: [Rule], borrowed: Text?) {
   }
 
   if borrowed == notation.write(rules) { return }
-  trial = Trial(autumns[year], rules)
+  trial = Trial(autumns[year].puzzle(), rules)
   if not trial.is_held() { return }
   if @best(year) is some(best) and best.bone <= trial.bone_used() { return }
   @bests[year] = Best { bone: trial.bone_used(), rules: notation.write(rules) }

@@ -35,6 +35,6 @@ test "a record that's been saved and read back still holds its sky, on its own b
   var records = Records()
   records.note(year, answers[year].map(rule => Rule { ..rule, id: 9 - rule.id }), none)
   best = json.decode<Records>(json.encode(records)).bests.get(year) else panic("it wasn't noted")
-  trial = Trial(autumns[year], parsed(best.rules))
+  trial = Trial(autumns[year].puzzle(), parsed(best.rules))
   expect trial.is_held() and trial.bone_used() == best.bone
 }

@@ -36,7 +36,7 @@ pub fn hung(name: Str, across: Int, up: Int, weight: Int = 1) -> Hung {
 }
 
 // A new sky from the Crown.
-pub fn crown() -> Sky { skies.copy_of(autumns[0]) }
+pub fn crown() -> Sky { skies.copy_of(autumns[0].puzzle()) }
 
 pub const castor: Hung = hung("Castor", 4, 5, weight: 4)
 

@@ -21,7 +21,7 @@ pub fn Score.new() -> Score { Score {} }
 // The record's rules are tried afresh, so whatever is saved, it only counts for what it does here.
 pub fn Score.best(self, sky: Sky) -> Earned? {
   claim if result is some(earned) {
-    tried = Trial(sky.autumn(), earned.rules)
+    tried = Trial(sky.puzzle(), earned.rules)
     tried.is_held() and tried.bone_used() == earned.bone
   }
 
@@ -31,17 +31,17 @@ pub fn Score.best(self, sky: Sky) -> Earned? {
 
   // No record that does hold the sky is passed over.
   claim if @rules is some(saved) and notation.read(saved) is some(rules) {
-    if Trial(sky.autumn(), rules).is_held() { result is not none }
+    if Trial(sky.puzzle(), rules).is_held() { result is not none }
   }
 
   rules = try notation.read(try @rules)
-  trial = Trial(sky.autumn(), rules)
+  trial = Trial(sky.puzzle(), rules)
   if trial.is_held() { Earned { bone: trial.bone_used(), rules } } else { none }
 }
 
 // Keeps these rules if they aren't the `borrowed` ones, and hold the sky on less bone than before.
 pub fn Score.note(edit self, sky: Sky, rules: [Rule], borrowed: Text?) {
-  spec tried = Trial(sky.autumn(), rules)
+  spec tried = Trial(sky.puzzle(), rules)
   spec earlier = (old self).best(sky)
   claim if tried.is_held()
       and borrowed != notation.write(rules)
@@ -54,7 +54,7 @@ pub fn Score.note(edit self, sky: Sky, rules: [Rule], borrowed: Text?) {
   claim @mark == old @mark
 
   if borrowed == notation.write(rules) { return }
-  trial = Trial(sky.autumn(), rules)
+  trial = Trial(sky.puzzle(), rules)
   if not trial.is_held() { return }
   if @best(sky) is some(best) and best.bone <= trial.bone_used() { return }
   @rules = notation.write(rules)

@@ -1,7 +1,7 @@
-import ./autumns { Autumn }
 import ./hanging { edited }
 import ./patterns { answers, first_rules }
 import ./plain_growth { lively_rules }
+import ./puzzles { Puzzle }
 import ./samples { crown, fork_rules, fork_text }
 
 test "only my own rules that hold the sky on less bone replace a record" {
@@ -52,7 +52,7 @@ test "a record comes along to every ration that's no less than its figure" {
 
 test "a record that was cut short by its ration stays behind, since its figure wouldn't hold" {
   expect held(fork_rules, 119).best(crown_on(119))?.bone == 119
-  expect Trial(crown_on(150).autumn(), fork_rules).bone_used() == 120
+  expect Trial(crown_on(150).puzzle(), fork_rules).bone_used() == 120
   expect brought(119, crown_on(each(118, 120, 150))) is none
 }
 
@@ -76,10 +76,10 @@ test "antlers that stop with bone to spare grow the same on any ration that cove
   spare: u8,
 ) {
   for rules in [lively_rules(seed), fork_rules[..1] + lively_rules(seed)] {
-    first = Trial(crown_on(400).autumn(), rules)
+    first = Trial(crown_on(400).puzzle(), rules)
     if first.bone_used() == 400 { continue }
     for ration in [first.bone_used(), first.bone_used() + spare] {
-      again = Trial(Autumn { ..first.autumn, ration }, rules)
+      again = Trial(Puzzle { ..first.puzzle, ration }, rules)
       expect again.branches() == first.branches() and again.is_held() == first.is_held()
     }
   }

@@ -20,7 +20,7 @@ pub fn challenge(sky: Sky, score: Score) -> SkyLink? {
   // It can be won: the record's rules hold the very sky that's sent, on just the mark's bone.
   claim if result is some(link) {
     link.sky == sky and score.best(sky) is some(best) and {
-      tried = Trial(sky.autumn(), best.rules)
+      tried = Trial(sky.puzzle(), best.rules)
       tried.is_held() and link.offer == :challenge(tried.bone_used())
     }
   }

@@ -48,9 +48,9 @@ test "a friend can win any challenge, whatever they call its stars" (seed: Int) 
   for rules in answers + [twin_rules, lively_rules(seed)] { score.note(sky, rules, none) }
   :challenge(mark) = challenge(sky, score)?.offer else return
   opened = read(write_sky(sky), none, "{mark}")?.sky else panic("the link is damaged")
-  theirs = edited(opened, :rename_star(0, "Theirs")).autumn(mark: mark)
+  theirs = edited(opened, :rename_star(0, "Theirs")).puzzle(mark: mark)
   trial = Trial(theirs, score.best(sky)?.rules else panic("a challenge needs a record"))
-  expect opened == sky and trial.is_held() and theirs.is_thrifty(trial.bone_used())
+  expect opened == sky and trial.is_held() and theirs.earns_gold(trial.bone_used())
 }
 
 test "names don't count toward being the same, but the stars' order does" {

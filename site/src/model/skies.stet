@@ -1,8 +1,8 @@
 // A sky that the player has hung, and the limits that it keeps.
 import json { Json }
 import unicode
-import ./autumns { Autumn }
 import ./geometry { hand }
+import ./puzzles { Puzzle }
 
 const fewest_stars = 2
 const most_stars = 12
@@ -138,20 +138,19 @@ pub proof fn shape_tells_skies_apart(one: Sky, other: Sky) {
 }
 
 // A new sky, with the stars and ration of one that's being played.
-pub fn copy_of(autumn: Autumn) -> Sky {
-  stars = autumn.stars.map(star => Hung {
+pub fn copy_of(puzzle: Puzzle) -> Sky {
+  stars = puzzle.stars.map(star => Hung {
     name: star.name,
     across: star.place.x / hand,
     up: star.place.y / hand,
     weight: star.weight,
   })
 
-  Sky("My sky", autumn.ration, stars) catch _ { panic("every sky that's played keeps the limits") }
+  Sky("My sky", puzzle.ration, stars) catch _ { panic("every sky that's played keeps the limits") }
 }
 
-// The sky as it's played. `mark` is the bone that a challenge has set the player to match, and
-// `record` is the least that they've held it on.
-pub fn Sky.autumn(self, mark: Int? = none, record: Int? = none) -> Autumn {
+// The sky as it's played. `mark` is the bone that a challenge has set the player to match.
+pub fn Sky.puzzle(self, mark: Int? = none) -> Puzzle {
   claim result.ration == @ration and result.stars.size == @stars.size
   claim every index, star in result.stars {
     hung = @stars[index]
@@ -163,25 +162,14 @@ pub fn Sky.autumn(self, mark: Int? = none, record: Int? = none) -> Autumn {
 
   // There's gold at the mark or below it, and none without a mark.
   claim every bone: Int {
-    result.is_thrifty(bone) == (mark is some(most) and bone <= most)
+    result.earns_gold(bone) == (mark is some(most) and bone <= most)
   }
 
-  hint = "Drag the stars to hang them where you like."
-  tale = match (mark, record) {
-    (some(bone), _) =>
-      "The mark to match is {bone}. Hold this sky on that much bone, or less, for a gold star."
-    (none, some(bone)) => "{hint} Your record is {bone}. Share it, and challenge a friend."
-    (none, none) => "{hint} Hold the sky, and you can challenge a friend."
-  }
-
-  Autumn {
-    constellation: @name,
-    is_plural: false,
-    is_mine: true,
-    tale,
+  Puzzle {
+    name: @name,
+    kind: :own_sky(mark),
     ration: @ration,
-    thrifty: mark,
-    stars: @stars.map(it => autumns.star(it.name, it.across, it.up, u8(it.weight))),
+    stars: @stars.map(it => puzzles.star(it.name, it.across, it.up, u8(it.weight))),
     figure: [List.filled_by(@stars.size, index => index)],
   }
 }

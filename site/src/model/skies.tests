@@ -2,7 +2,8 @@ import ./autumns { autumns }
 import ./samples { castor, crown, hung, twins }
 
 test "each autumn can be copied, with its stars in order" {
-  expect autumns.map(autumn => copy_of(autumn).ration) == [200, 220, 200, 170, 170, 230, 300]
+  expect autumns.map(autumn => copy_of(autumn.puzzle()).ration)
+    == [200, 220, 200, 170, 170, 230, 300]
   expect crown().name == "My sky" and crown().stars.size == 6
   expect crown().stars[..2] == [hung("Ember", -8, 10, weight: 2), hung("Rowan", -5, 13)]
 }
@@ -47,7 +48,7 @@ test "a saved sky reads back, unless it has been made to break a limit" {
 
 test "a copy is played with its autumn's stars, joined in order" {
   autumn = autumns[each(0..autumns.size)]
-  played = copy_of(autumn).autumn()
+  played = copy_of(autumn.puzzle()).puzzle()
   expect played.stars == autumn.stars and played.ration == autumn.ration
   expect played.figure == [[0, 1, 2, 3, 4, 5, 6, 7, 8][..autumn.stars.size].list()]
 }

@@ -1,29 +1,29 @@
-// One set of rules, tried against one autumn's sky.
+// One set of rules, tried against one puzzle's sky.
 import ./antlers { Branch, is_tip }
-import ./autumns { Autumn }
 import ./collapse { Stage, is_collapse, settle }
 import ./growth { Growth, grow }
 import ./loads
+import ./puzzles { Puzzle }
 import ./rules { Rule }
 import ./stars { Star, is_within_reach }
 
 pub type Trial {
-  pub readonly autumn: Autumn,
+  pub readonly puzzle: Puzzle,
   pub readonly growth: Growth,
   pub readonly stages: List<Stage>,
 }
   claim @stages.size >= 1
-  claim @growth.antlers.ration == @autumn.ration
+  claim @growth.antlers.ration == @puzzle.ration
   // The page shows nothing but Trials, so this carries the rules of stars, weight and breaks to it.
-  claim is_collapse(@growth.antlers, @autumn.stars, @stages)
+  claim is_collapse(@growth.antlers, @puzzle.stars, @stages)
 
-pub fn Trial.new(autumn: Autumn, rules: [Rule]) -> Trial {
-  claim result.autumn == autumn
-  claim result.growth == grow(rules, autumn.stars, autumn.ration)
+pub fn Trial.new(puzzle: Puzzle, rules: [Rule]) -> Trial {
+  claim result.puzzle == puzzle
+  claim result.growth == grow(rules, puzzle.stars, puzzle.ration)
 
-  growth = grow(rules, autumn.stars, autumn.ration)
-  stages = settle(growth.antlers, autumn.stars)
-  Trial { autumn, growth, stages }
+  growth = grow(rules, puzzle.stars, puzzle.ration)
+  stages = settle(growth.antlers, puzzle.stars)
+  Trial { puzzle, growth, stages }
 }
 
 pub fn Trial.branches(self) -> [Branch] { @growth.antlers.branches }
@@ -31,7 +31,7 @@ pub fn Trial.last_stage(self) -> read Stage { @stages[@stages.size - 1] }
 
 pub fn Trial.bone_used(self) -> Int {
   claim result == @growth.antlers.branches.sum(branch => branch.shoot.girth)
-  claim result <= @autumn.ration
+  claim result <= @puzzle.ration
 
   @growth.antlers.bone_used()
 }
@@ -49,14 +49,14 @@ pub fn Trial.is_held(self) -> Bool {
   claim result == every seat in @stages[@stages.size - 1].seats { seat.tip is not none }
 
   // The player is neither denied a sky nor given one: it's held exactly if the antlers that are
-  // left have a tip within reach of each of the autumn's stars.
-  claim result == every star in @autumn.stars {
+  // left have a tip within reach of each of the puzzle's stars.
+  claim result == every star in @puzzle.stars {
     any tip, branch in antlers.branches {
       is_tip(antlers, tip) and standing[tip] and is_within_reach(star, branch.end)
     }
   }
 
-  @last_stage().held_count() == @autumn.stars.size
+  @last_stage().held_count() == @puzzle.stars.size
 }
 
 pub fn Trial.strain(self, stage: Int, branch: Int) -> Int {
@@ -70,7 +70,7 @@ pub fn Trial.unreached_stars(self) -> List<Star> {
   spec antlers = @growth.antlers
   claim every star: Star {
     result.has(star)
-      == (@autumn.stars.has(star) and every tip, branch in antlers.branches {
+      == (@puzzle.stars.has(star) and every tip, branch in antlers.branches {
         not (is_tip(antlers, tip) and is_within_reach(star, branch.end))
       })
   }

@@ -12,17 +12,15 @@ pub fn spikes(left_weight: u8, right_weight: u8) -> Trial {
     Star { name: "Right", place: Point { x: 300, y: 300 }, weight: right_weight },
     Star { name: "High", place: Point { x: 0, y: 900 }, weight: 1 },
   ]
-  autumn = Autumn {
-    constellation: "The Test",
-    is_plural: false,
-    tale: "",
+  puzzle = Puzzle {
+    name: "The Test",
+    kind: :autumn(thrifty: 6, is_plural: false),
     ration: 20,
-    thrifty: 6,
     stars,
     figure: [[0, 2, 1]],
   }
 
-  Trial(autumn, parsed("if thinner 2 then thicken, if longer 3 then rest, extend"))
+  Trial(puzzle, parsed("if thinner 2 then thicken, if longer 3 then rest, extend"))
 }
 
 test "a trial grows antlers and settles the sky on them" {
@@ -37,8 +35,8 @@ test "a trial grows antlers and settles the sky on them" {
 // which it bends by 3.96 stone-hands. That's too much, but the second is only bent by 1.24.
 pub fn forked_trial() -> Trial {
   star = Star { name: "Lone", place: Point { x: 300, y: 160 }, weight: 4 }
-  autumn = Autumn { ..spikes(1, 1).autumn, ration: 8, stars: [star], figure: [] }
-  Trial(autumn, parsed("if thinner 2 then thicken, fork 32"))
+  puzzle = Puzzle { ..spikes(1, 1).puzzle, ration: 8, stars: [star], figure: [] }
+  Trial(puzzle, parsed("if thinner 2 then thicken, fork 32"))
 }
 
 test "the sky is held if every star has a tip at the end, even after a crack" {
@@ -46,7 +44,7 @@ test "the sky is held if every star has a tip at the end, even after a crack" {
   expect trial.crack_count() == 1 and trial.is_held()
 }
 
-pub fn tried(year: Int, rules: Str) -> Trial { Trial(autumns[year], parsed(rules)) }
+pub fn tried(year: Int, rules: Str) -> Trial { Trial(autumns[year].puzzle(), parsed(rules)) }
 
 pub const eight_cracks =
   "if perch then rest, if beam and thinner 3 then thicken, if longer 2 and fewer 2 then fork 30, "

@@ -26,7 +26,7 @@ test "a star's note follows it from the sky to its tip, and then to the ground" 
 
 test "a branch's note names its part, and its rule by where that now stands in the list" {
   rules = parsed("fork 32, if thinner 2 then thicken").reversed()
-  trial = Trial(forked_trial().autumn, rules)
+  trial = Trial(forked_trial().puzzle, rules)
   expect describe(trial, rules, none, :branch(2)) == Note {
     title: "Inner tine, grown by rule 2",
     lines: ["Girth 1 · length 1 · forks 1", "Height 1.59 · spread 1.48 · lean 18°"],

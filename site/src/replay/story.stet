@@ -1,8 +1,26 @@
-// The words that go with each event of a replay.
+// The words under the picture, before a replay and at each of its events.
+import ../model/autumns { autumns }
 import ../model/trial { Trial }
 import ./timeline { Event }
 
 pub data Caption { title: Text, text: Text }
+
+pub fn autumn_opening(year: Int) -> Caption {
+  Caption { title: "Autumn {year + 1}: {autumns[year].constellation}", text: autumns[year].tale }
+}
+
+// `record` is the least bone that the player has held this sky of theirs on.
+pub fn own_sky_opening(name: Str, mark: Int?, record: Int?) -> Caption {
+  hint = "Drag the stars to hang them where you like."
+  text = match (mark, record) {
+    (some(bone), _) =>
+      "The mark to match is {bone}. Hold this sky on that much bone, or less, for a gold star."
+    (none, some(bone)) => "{hint} Your record is {bone}. Share it, and challenge a friend."
+    (none, none) => "{hint} Hold the sky, and you can challenge a friend."
+  }
+
+  Caption { title: name, text }
+}
 
 pub fn caption(trial: Trial, event: Event, is_borrowed: Bool = false) -> Caption {
   match event {
@@ -16,10 +34,10 @@ pub fn caption(trial: Trial, event: Event, is_borrowed: Bool = false) -> Caption
 }
 
 fn tell_growth(trial: Trial) -> Text {
-  if trial.bone_used() == trial.autumn.ration {
-    "They stop when all {trial.autumn.ration} units of bone have run out."
+  if trial.bone_used() == trial.puzzle.ration {
+    "They stop when all {trial.puzzle.ration} units of bone have run out."
   } else {
-    "They use {trial.bone_used()} of {trial.autumn.ration} units of bone, and then every tip rests."
+    "They use {trial.bone_used()} of {trial.puzzle.ration} units of bone, and then every tip rests."
   }
 }
 
@@ -78,7 +96,8 @@ fn tell_fall(trial: Trial, stage: Int) -> Text {
 }
 
 fn verdict(trial: Trial) -> Text {
-  (be, have) = if trial.autumn.is_plural { ("are", "have") } else { ("is", "has") }
+  is_plural = trial.puzzle.kind is :autumn(_, true)
+  (be, have) = if is_plural { ("are", "have") } else { ("is", "has") }
   (label, fate) = if trial.is_held() {
     ("Held", "{be} held")
   } else if trial.last_stage().held_count() == 0 {
@@ -87,12 +106,15 @@ fn verdict(trial: Trial) -> Text {
     ("Broken", "{be} broken")
   }
 
-  name = trial.autumn.constellation
-  if trial.autumn.is_mine { "{label}: {name}" } else { "{name} {fate}" }
+  // The player could have given their sky any name, so that can't begin a sentence.
+  match trial.puzzle.kind {
+    :autumn(_, _) => "{trial.puzzle.name} {fate}"
+    :own_sky(_) => "{label}: {trial.puzzle.name}"
+  }
 }
 
 fn tell_ending(trial: Trial, is_borrowed: Bool) -> Text {
-  star_count = trial.autumn.stars.size
+  star_count = trial.puzzle.stars.size
   if trial.is_held() {
     award = if is_borrowed {
       "These rules are borrowed, so they set no record."
@@ -117,12 +139,13 @@ fn tell_ending(trial: Trial, is_borrowed: Bool) -> Text {
 }
 
 fn praise(trial: Trial) -> Text {
-  thrifty = trial.autumn.thrifty else return "Share it, and challenge a friend to match you."
-  match (trial.autumn.is_mine, trial.autumn.is_thrifty(trial.bone_used())) {
-    (false, true) => "That’s thrifty, and earns a gold star."
-    (false, false) => "A thrifty stag could do it with {thrifty}."
-    (true, true) => "That meets the mark of {thrifty}, and earns a gold star."
-    (true, false) => "The mark to match is {thrifty}."
+  is_gold = trial.puzzle.earns_gold(trial.bone_used())
+  match trial.puzzle.kind {
+    :autumn(_, _) if is_gold => "That’s thrifty, and earns a gold star."
+    :autumn(thrifty, _) => "A thrifty stag could do it with {thrifty}."
+    :own_sky(some(mark)) if is_gold => "That meets the mark of {mark}, and earns a gold star."
+    :own_sky(some(mark)) => "The mark to match is {mark}."
+    :own_sky(none) => "Share it, and challenge a friend to match you."
   }
 }
 
@@ -130,7 +153,7 @@ fn advice(trial: Trial) -> Text {
   if trial.costly_crack() is some(stage) {
     when = if stage == 0 { "first" } else { "in crack {stage + 1}" }
     "The {place_of(trial, trial.crack(stage))} gave way {when}. Try more girth there."
-  } else if trial.bone_used() == trial.autumn.ration {
+  } else if trial.bone_used() == trial.puzzle.ration {
     "The bone ran out with stars still loose. Try fewer forks, less girth or sharper bends."
   } else {
     "There’s bone to spare. Try growing more tips toward the loose stars."

@@ -1,6 +1,6 @@
-import ../model/autumns { Autumn, autumns }
 import ../model/patterns { answers, first_rules }
 import ../model/plain_growth { lively_rules }
+import ../model/puzzles { Puzzle }
 import ../model/samples { parsed, twin_rules, twins }
 import ../model/stars { Star, star_at }
 import ../model/trial { eight_cracks, forked_trial, harmless_first_crack, spikes, tried }
@@ -56,7 +56,7 @@ test "the gold star is earned on exactly the thrifty amount, and not on one unit
   (thrifty, praise) =
     each((8, "That’s thrifty, and earns a gold star."), (7, "A thrifty stag could do it with 7."))
   rules = parsed("if thinner 2 then thicken, fork 32")
-  trial = Trial(Autumn { ..forked_trial().autumn, thrifty }, rules)
+  trial = Trial(Puzzle { ..forked_trial().puzzle, kind: :autumn(thrifty, false) }, rules)
   expect caption(trial, :ending).text.ends_with("on 8 units of bone. {praise}")
 }
 
@@ -72,9 +72,9 @@ test "the advice is about reach when no star was lost to a crack" {
   expect caption(spikes(1, 1), :ending).text
     == "1 of 3 stars fell. No tip reached High. "
       + "There’s bone to spare. Try growing more tips toward the loose stars."
-  autumn = forked_trial().autumn
-  stars = autumn.stars + [star_at(0, 900)]
-  trial = Trial(Autumn { ..autumn, stars }, parsed("if thinner 2 then thicken, fork 32"))
+  puzzle = forked_trial().puzzle
+  stars = puzzle.stars + [star_at(0, 900)]
+  trial = Trial(Puzzle { ..puzzle, stars }, parsed("if thinner 2 then thicken, fork 32"))
   expect trial.crack_count() == 1
   expect caption(trial, :ending).text
     .starts_with("1 of 2 stars fell. No tip reached Star. The bone ran out")
@@ -88,7 +88,9 @@ test "a first crack whose star was saved isn't blamed for those that a later one
     == "3 of 6 stars fell. The right beam, at the skull, gave way in crack 2. Try more girth there."
 }
 
-fn first_ending(year: Int) -> Caption { caption(Trial(autumns[year], first_rules), :ending) }
+fn first_ending(year: Int) -> Caption {
+  caption(Trial(autumns[year].puzzle(), first_rules), :ending)
+}
 
 test "the ending names the stars that no tip reached, as well as the crack that it blames" {
   expect first_ending(1).text
@@ -110,29 +112,29 @@ test "the Geese and the Scales are plural" {
 
 test "each of the three verdicts agrees with each constellation's name" {
   year = each(0..autumns.size)
-  autumn = autumns[year]
-  with_one_too_high = Autumn { ..autumn, stars: autumn.stars + [star_at(0, 9000)] }
+  puzzle = autumns[year].puzzle()
+  with_one_too_high = Puzzle { ..puzzle, stars: puzzle.stars + [star_at(0, 9000)] }
   trials = [
-    Trial(autumn, answers[year]),
+    Trial(puzzle, answers[year]),
     Trial(with_one_too_high, answers[year]),
-    Trial(autumn, []),
+    Trial(puzzle, []),
   ]
-  fates = if autumn.constellation is "The Geese" | "The Scales" {
+  fates = if puzzle.name is "The Geese" | "The Scales" {
     ["are held", "are broken", "have fallen"]
   } else {
     ["is held", "is broken", "has fallen"]
   }
 
   expect trials.map(trial => caption(trial, :ending).title)
-    == fates.map(fate => "{autumn.constellation} {fate}")
+    == fates.map(fate => "{puzzle.name} {fate}")
 }
 
 test "a sky of the player's has its verdict before its name" {
-  autumn = twins().autumn()
+  puzzle = twins().puzzle()
   trials = [
-    Trial(autumn, twin_rules),
-    Trial(Autumn { ..autumn, stars: autumn.stars + [star_at(0, 1300)] }, twin_rules),
-    Trial(twins(pollux_weight: 3).autumn(), twin_rules),
+    Trial(puzzle, twin_rules),
+    Trial(Puzzle { ..puzzle, stars: puzzle.stars + [star_at(0, 1300)] }, twin_rules),
+    Trial(twins(pollux_weight: 3).puzzle(), twin_rules),
   ]
   expect trials.map(trial => caption(trial, :ending).title)
     == ["Held: Twins", "Broken: Twins", "Fallen: Twins"]
@@ -145,7 +147,7 @@ test "a sky of the player's earns gold at its mark or below, and never without o
     (36, "That meets the mark of 36, and earns a gold star."),
     (37, "That meets the mark of 37, and earns a gold star."),
   )
-  expect caption(Trial(twins().autumn(mark: mark), twin_rules), :ending).text
+  expect caption(Trial(twins().puzzle(mark: mark), twin_rules), :ending).text
     == "Both stars rest on 36 units of bone. {praise}"
 }
 
@@ -166,7 +168,7 @@ test "any ending names just the stars that no tip reached, and any crack that co
 ) {
   for autumn in autumns {
     for rules in [lively_rules(seed), first_rules] {
-      trial = Trial(autumn, rules)
+      trial = Trial(autumn.puzzle(), rules)
       text = caption(trial, :ending, is_borrowed: is_borrowed).text
       unreached = (text.cut_text("No tip reached ").1 else "").cut('.').0
       for star in autumn.stars {

@@ -145,9 +145,9 @@ view Patterns() {
 
 view Tally() {
   live used = game.trial.bone_used()
-  live ration = game.trial.autumn.ration
+  live ration = game.trial.puzzle.ration
   live reached = game.trial.stages[0].held_count()
-  live star_count = game.trial.autumn.stars.size
+  live star_count = game.trial.puzzle.stars.size
 
   <dl class="tally">
     <div class.short={@used == @ration}>

@@ -2,6 +2,7 @@
 import icons { Icon }
 import ../game
 import ../model/autumns { autumns }
+import ../my_skies
 import ../playback
 import ../replay/story { Caption }
 import ../saved
@@ -10,12 +11,17 @@ import ./slider { Slider }
 // The scrubber has this many positions.
 const scrubber_steps = 400
 
+live opening: Caption = match game.sky {
+  some(sky) => {
+    score = my_skies.score(sky)
+    story.own_sky_opening(sky.name, score.mark, score.best(sky)?.bone)
+  }
+  none => story.autumn_opening(game.year)
+}
+
 live caption = match playback.cue {
   some(cue) => story.caption(game.trial, cue.event, is_borrowed: game.is_borrowed)
-  none => Caption {
-    title: game.sky?.name else "Autumn {game.year + 1}: {game.trial.autumn.constellation}",
-    text: game.trial.autumn.tale,
-  }
+  none => @opening
 }
 
 live is_autumn_held = game.sky is none and game.trial.is_held()

@@ -55,7 +55,7 @@ live anchor: Vector? = match @asking {
   none => none
 }
 
-live description = "A stag under {game.trial.autumn.constellation}, whose antlers have "
+live description = "A stag under {game.trial.puzzle.name}, whose antlers have "
   + game.trial.stages[0].tips.size.with_noun("tip", "tips")
 
 pub fn spotlight(rule: Int?) { @spotlit_rule = rule }

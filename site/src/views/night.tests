@@ -142,7 +142,7 @@ fn is_ringed(tab: BrowserTab, across: F64, up: F64) -> Bool {
 
 test "at the ending, both broken antlers show faintly where they grew, with the ring on its tine" {
   set_time_limit(2m)
-  trial = Trial(autumns[1], first_rules)
+  trial = Trial(autumns[1].puzzle(), first_rules)
   tine = trial.branches()[trial.crack(0)]
   tab = open_tab("/")
   tab.click("Geese")

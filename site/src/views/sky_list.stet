@@ -48,7 +48,7 @@ view Entry(kept: Kept) {
       if @best is some(best) {
         <Award
           bone={best.bone}
-          is_thrifty={kept.sky.autumn(mark: @score.mark).is_thrifty(best.bone)}
+          is_thrifty={kept.sky.puzzle(mark: @score.mark).earns_gold(best.bone)}
         />
       }
     </menus.RadioItem>

@@ -21,7 +21,7 @@ pub view Years() {
       name = autumns[year].constellation
       <span>{name.strip_prefix("The ") else name}</span>
       if saved.best(year) is some(best) {
-        <Award bone={best.bone} is_thrifty={autumns[year].is_thrifty(best.bone)}/>
+        <Award bone={best.bone} is_thrifty={autumns[year].puzzle().earns_gold(best.bone)}/>
       }
     }
   </tabs.Tabs>
