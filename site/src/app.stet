@@ -4,6 +4,7 @@ import widgets/tabs
 import widgets/toasts
 import widgets/tooltips
 import ./game
+import ./my_records
 import ./my_skies
 import ./saved
 import ./views/editor { Editor }
@@ -30,7 +31,7 @@ claim never uses Storage.set except [
 claim never uses my_skies.add except [game.start_sky, game.receive]
 claim never uses my_skies.rehang except [game.edit_sky, game.retrace]
 claim never uses my_skies.delete except [game.delete_sky]
-claim never uses my_skies.note_held except [game.note_outcome]
+claim never uses my_skies.note_held except [my_records.note_outcome]
 claim never uses my_skies.note_mark except [game.receive]
 
 claim never uses my_skies.change_score except [

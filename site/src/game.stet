@@ -252,12 +252,3 @@ fn after_change(before: Version) {
     toasts.show("Your other rules are now under Patterns.")
   }
 }
-
-// A sky only counts as held once the player has seen the replay's ending.
-pub fn note_outcome() {
-  if not @trial.is_held() { return }
-  match @sky {
-    some(mine) => my_skies.note_held(mine, @rules, saved.borrowed_rules())
-    none => saved.note_held(@year, @rules)
-  }
-}

@@ -3,7 +3,7 @@
 import storage
 import uuid
 import ./model/rules { Rule }
-import ./model/scores { Score }
+import ./model/scores { Earned, Score }
 import ./model/skies { Kept, Sky }
 
 // An id sorts after those of all older skies.
@@ -40,8 +40,10 @@ pub fn delete(id: Text) { @stored.remove(id) }
 
 pub fn score(sky: Sky) -> Score { @scores.all.get(sky.shape()) else Score() }
 
+pub fn best(sky: Sky) -> Earned? { score(sky).best(sky.puzzle()) }
+
 pub fn note_held(sky: Sky, rules: [Rule], borrowed: Text?) {
-  change_score(sky, it => it.note(sky, rules, borrowed))
+  change_score(sky, it => it.note(sky.puzzle(), rules, borrowed))
 }
 
 pub fn note_mark(sky: Sky, mark: Int) { change_score(sky, it => it.note_mark(mark)) }

@@ -1,5 +1,6 @@
 // Where the replay has got to.
 import ./game
+import ./my_records
 import ./replay/timeline { Cue, Timeline }
 
 // In seconds. It's none while the sky is waiting for the player.
@@ -40,7 +41,7 @@ pub fn skip_to_end() { seek(@timeline.length) }
 fn move_to(seconds: F64) {
   was_ending = @is_ending
   @time = min(seconds, @timeline.length)
-  if @is_ending and not was_ending { game.note_outcome() }
+  if @is_ending and not was_ending { my_records.note_outcome() }
   if @is_at_end { pause() }
 }
 

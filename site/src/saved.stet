@@ -4,8 +4,9 @@ import storage
 import ./model/autumns { autumns }
 import ./model/drafts { Draft, Step }
 import ./model/notation
-import ./model/records { Earned, Records }
+import ./model/records { Records }
 import ./model/rules { Rule }
+import ./model/scores { Earned }
 
 live draft = storage.slot("antlers.draft", Draft())
 live records = storage.slot("antlers.records", Records())
@@ -65,7 +66,6 @@ pub fn is_borrowed(rules: [Rule]) -> Bool { @loan.value == notation.write(rules)
 
 pub fn best(year: Int) -> Earned? { @bests[year] }
 
-pub fn note_held(year: Int, rules: [Rule]) {
-  borrowed = copy @loan.value
+pub fn note_held(year: Int, rules: [Rule], borrowed: Text?) {
   @records.change(it => it.note(year, rules, borrowed))
 }

@@ -1,8 +1,8 @@
 import ./patterns { answers, first_rules }
 import ./samples { parsed, thrifty_text }
 
-fn bones(records: Records) -> List<(Int, Int)> {
-  records.bests.map((year, best) => (year, best.bone))
+fn bones(records: Records) -> List<(Int, Int?)> {
+  records.bests.map((year, _) => (year, records.best(year)?.bone))
 }
 
 test "rules are only noted for an autumn that they hold" {
@@ -19,12 +19,14 @@ test "less bone replaces a record, and more doesn't" {
   records.note(0, answers[0], none)
   records.note(0, parsed(thrifty_text), none)
   records.note(0, answers[0], none)
-  expect records.bests.size == 1 and records.bests.get(0) == Best { bone: 86, rules: thrifty_text }
+  expect bones(records) == [(0, 86)] and records.bests.get(0)?.rules == thrifty_text
 }
 
 test "a saved record counts for the bone that its rules really use" {
-  var records = Records()
-  records.bests[0] = Best { bone: each(2, 200), rules: notation.write(answers[0]) }
+  // An earlier page saved the bone as well.
+  saved =
+    json.fill(`{"bests":[[0,{"bone":?,"rules":?}]]}`, each(2, 200), notation.write(answers[0]))
+  var records = json.decode<Records>(saved)
   expect records.best(0) == Earned { bone: 194, rules: answers[0] }
   records.note(0, parsed(thrifty_text), none)
   expect bones(records) == [(0, 86)]
@@ -34,7 +36,8 @@ test "a record that's been saved and read back still holds its sky, on its own b
   year = each(0..autumns.size)
   var records = Records()
   records.note(year, answers[year].map(rule => Rule { ..rule, id: 9 - rule.id }), none)
-  best = json.decode<Records>(json.encode(records)).bests.get(year) else panic("it wasn't noted")
-  trial = Trial(autumns[year].puzzle(), parsed(best.rules))
+  best = json.decode<Records>(json.encode(records)).best(year) else panic("it wasn't noted")
+  trial = Trial(autumns[year].puzzle(), best.rules)
   expect trial.is_held() and trial.bone_used() == best.bone
+  expect best.bone == Trial(autumns[year].puzzle(), answers[year]).bone_used()
 }

@@ -15,17 +15,17 @@ pub data SkyLink { sky: Sky, offer: Offer }
 
 // A challenge to match the player's record under this sky, if they have one.
 pub fn challenge(sky: Sky, score: Score) -> SkyLink? {
-  claim (result is none) == (score.best(sky) is none)
+  claim (result is none) == (score.best(sky.puzzle()) is none)
 
   // It can be won: the record's rules hold the very sky that's sent, on just the mark's bone.
   claim if result is some(link) {
-    link.sky == sky and score.best(sky) is some(best) and {
+    link.sky == sky and score.best(sky.puzzle()) is some(best) and {
       tried = Trial(sky.puzzle(), best.rules)
       tried.is_held() and link.offer == :challenge(tried.bone_used())
     }
   }
 
-  SkyLink { sky, offer: :challenge((try score.best(sky)).bone) }
+  SkyLink { sky, offer: :challenge((try score.best(sky.puzzle())).bone) }
 }
 
 // The name, the ration, and each star's name, across, up and weight.

@@ -45,11 +45,11 @@ test "a link that's cut short is damaged" {
 
 test "a friend can win any challenge, whatever they call its stars" (seed: Int) {
   var sky = drawn_sky(seed), score = Score()
-  for rules in answers + [twin_rules, lively_rules(seed)] { score.note(sky, rules, none) }
+  for rules in answers + [twin_rules, lively_rules(seed)] { score.note(sky.puzzle(), rules, none) }
   :challenge(mark) = challenge(sky, score)?.offer else return
   opened = read(write_sky(sky), none, "{mark}")?.sky else panic("the link is damaged")
   theirs = edited(opened, :rename_star(0, "Theirs")).puzzle(mark: mark)
-  trial = Trial(theirs, score.best(sky)?.rules else panic("a challenge needs a record"))
+  trial = Trial(theirs, score.best(sky.puzzle())?.rules else panic("a challenge needs a record"))
   expect opened == sky and trial.is_held() and theirs.earns_gold(trial.bone_used())
 }
 

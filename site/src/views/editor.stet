@@ -7,7 +7,7 @@ import widgets/toasts
 import ../game
 import ../model/patterns { answers, patterns }
 import ../model/rules { Rule, max_rules }
-import ../my_skies
+import ../my_records
 import ../saved
 import ./handles
 import ./rule_card { RuleCard }
@@ -120,14 +120,12 @@ view Patterns() {
       <menus.MenuItem on.click={game.adopt(pattern.rules)}>{pattern.name}</menus.MenuItem>
     }
     <hr/>
-    if game.sky is some(sky) {
-      if my_skies.score(sky).best(sky) is some(best) {
-        <menus.MenuItem on.click={game.adopt(best.rules)}>"My best for this sky"</menus.MenuItem>
-      }
-    } else {
-      if saved.best(game.year) is some(best) {
-        <menus.MenuItem on.click={game.adopt(best.rules)}>"My best for this autumn"</menus.MenuItem>
-      }
+    if my_records.best is some(best) {
+      <menus.MenuItem on.click={game.adopt(best.rules)}>
+        "My best for this {if game.sky is none { "autumn" } else { "sky" }}"
+      </menus.MenuItem>
+    }
+    if game.sky is none {
       <menus.MenuItem on.click={game.adopt(answers[game.year])}>"Show me an answer"</menus.MenuItem>
     }
     for index, entry in saved.entries key index {

@@ -2,6 +2,7 @@
 import icons { Icon }
 import ../game
 import ../model/autumns { autumns }
+import ../my_records
 import ../my_skies
 import ../playback
 import ../replay/story { Caption }
@@ -12,10 +13,7 @@ import ./slider { Slider }
 const scrubber_steps = 400
 
 live opening: Caption = match game.sky {
-  some(sky) => {
-    score = my_skies.score(sky)
-    story.own_sky_opening(sky.name, score.mark, score.best(sky)?.bone)
-  }
+  some(sky) => story.own_sky_opening(sky.name, my_skies.score(sky).mark, my_records.best?.bone)
   none => story.autumn_opening(game.year)
 }
 

@@ -39,7 +39,7 @@ pub view SkyList() {
 
 view Entry(kept: Kept) {
   live score = my_skies.score(kept.sky)
-  live best = @score.best(kept.sky)
+  live best = @score.best(kept.sky.puzzle())
 
   <div class="entry" role="none">
     <menus.RadioItem checked={game.sky_id == kept.id} on.click={game.show_sky(kept.id)}>
