@@ -3,9 +3,11 @@ import widgets/shortcuts
 import widgets/tabs
 import widgets/toasts
 import widgets/tooltips
+import ./borrowing
 import ./game
 import ./my_records
 import ./my_skies
+import ./opening
 import ./saved
 import ./views/editor { Editor }
 import ./views/help { Help }
@@ -21,18 +23,18 @@ import ./views/years { Years }
 claim never uses Storage.set except [
   saved.keep_draft,
   saved.remove_entry,
-  saved.borrow,
+  borrowing.decide,
   saved.note_held,
   my_skies.keep_shown,
   Storage.set_file,
 ]
 
 // Each of that module's writes to a sky, a record or a mark is made only for the job that needs it.
-claim never uses my_skies.add except [game.start_sky, game.receive]
+claim never uses my_skies.add except [game.start_sky, opening.receive]
 claim never uses my_skies.rehang except [game.edit_sky, game.retrace]
 claim never uses my_skies.delete except [game.delete_sky]
 claim never uses my_skies.note_held except [my_records.note_outcome]
-claim never uses my_skies.note_mark except [game.receive]
+claim never uses my_skies.note_mark except [opening.receive]
 
 claim never uses my_skies.change_score except [
   my_skies.rehang,
@@ -61,7 +63,7 @@ view Page() {
 
   <div
     class="page dark"
-    class.loading={game.is_loading}
+    class.loading={opening.is_loading}
     on.keydown={if @listener.press(event, commands) is some(id) { run(id) }}
   >
     <header><h1>"Antlers to Hold the Sky"</h1><nav><Years/><SkyList/></nav><Help/><Share/></header>

@@ -1,15 +1,14 @@
 // The sky that's being played, the player's rules, and the trial that follows from them.
-import router
 import extra/sortable
 import extra/undo
 import widgets/toasts
+import ./borrowing
 import ./links
 import ./model/autumns { autumns }
 import ./model/hanging { Edit }
 import ./model/patterns
 import ./model/revising { Revision }
 import ./model/rules { Rule }
-import ./model/sharing { SkyLink }
 import ./model/skies { Sky }
 import ./model/trial { Trial }
 import ./my_skies
@@ -40,7 +39,6 @@ pub var complaint: Text? = none
 pub live rules = @version.rules
 pub live saved_sky: Sky? = if @sky_id is some(id) { my_skies.get(id) } else { none }
 pub live sky: Sky? = if @preview is some(dragged) { dragged } else { @saved_sky }
-pub live is_loading = my_skies.is_loading and (@sky_id is not none or links.is_sky_in_address())
 
 live puzzle = match @sky {
   some(mine) => mine.puzzle(mark: my_skies.score(mine).mark)
@@ -48,77 +46,22 @@ live puzzle = match @sky {
 }
 
 pub live trial = Trial(@puzzle, @rules)
-pub live is_borrowed = saved.is_borrowed(@rules)
 
-// Back and Forward may return to a page without loading it again.
-task follow_history {
-  var is_new = links.was_just_opened()
-  loop {
-    saved.borrow(links.page_key(), links.rules_in_address(), is_new)
-    is_new = false
-    await Window.wait_for(["pageshow", "popstate"])
-  }
-}
-
-// A link's rules aren't saved until the player changes them, and Undo goes back to their own.
-task open_link {
-  if links.from_address() is some(shared) {
-    @year = shared.year
-    @sky_id = none
-    swap_in(shared.rules)
-  } else if links.is_in_address() and not links.is_sky_in_address() {
-    warn_of_damage()
-  }
-}
-
-// A sky's link waits until the player's own have been read. The browser doesn't reload the page for
-// a second link that only differs after the "#".
-task open_sky_link {
-  run while not my_skies.is_loading
-  restart on router.fragment()
-
-  if not links.is_sky_in_address() { return }
-  receive(links.sky_from_address() else return warn_of_damage())
-}
-
-fn warn_of_damage() {
-  toasts.show("That link is damaged, so here are your own rules.", kind: :warning)
-}
-
-fn receive(link: SkyLink) {
-  // A link never edits or removes one of the player's skies.
-  claim my_skies.rehang never called and my_skies.delete never called
-
-  match link.offer {
-    :antlers(theirs) => swap_in(theirs)
-    :challenge(mark) => my_skies.note_mark(link.sky, mark)
-  }
-
-  if sharing.first_same(my_skies.oldest_first, link.sky) is some(position) {
-    kept = my_skies.oldest_first[position]
-    @sky_id = kept.id
-    toasts.show("That sky is already in My skies, as “{kept.sky.name}”.")
-  } else {
-    @sky_id = my_skies.add(link.sky)
-    toasts.show("Added “{link.sky.name}” to My skies.", kind: :success)
-  }
-
-  my_skies.keep_shown(@sky_id)
-}
+pub fn show_autumn(chosen: Int) { (@year, @sky_id) = (chosen, none) }
+pub fn show_sky(id: Text) { @sky_id = id }
 
 // The rules carry over from one autumn to the next.
 pub fn go_to(chosen: Int) {
-  @year = chosen
-  @sky_id = none
+  show_autumn(chosen)
   after_change(@version)
 }
 
-pub fn show_sky(id: Text) {
-  @sky_id = id
+pub fn go_to_sky(id: Text) {
+  show_sky(id)
   after_change(@version)
 }
 
-pub fn start_sky() { show_sky(my_skies.add(skies.copy_of(@puzzle))) }
+pub fn start_sky() { go_to_sky(my_skies.add(skies.copy_of(@puzzle))) }
 
 pub fn delete_sky(id: Text) {
   my_skies.delete(id)
@@ -193,7 +136,7 @@ pub fn adopt(pattern: [Rule]) {
   after_change(before)
 }
 
-fn swap_in(others: [Rule]) {
+pub fn swap_in(others: [Rule]) {
   if others == @rules { return }
   next = Version { rules: others, swaps: @version.swaps + 1 }
   @history.record(replace(edit @version, next))
@@ -248,7 +191,8 @@ fn after_change(before: Version) {
   playback.close()
   links.clear_address()
   my_skies.keep_shown(@sky_id)
-  if saved.keep_draft(@year, before.rules, @rules, before.swaps != @version.swaps) {
+  is_swap = before.swaps != @version.swaps
+  if saved.keep_draft(@year, before.rules, @rules, is_swap, copy borrowing.borrowed) {
     toasts.show("Your other rules are now under Patterns.")
   }
 }

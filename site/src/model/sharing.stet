@@ -1,6 +1,7 @@
-// What a link to one of the player's skies holds.
+// What a link holds, and how each of its parts is read.
 import json
 import unicode
+import ./autumns { autumns }
 import ./notation
 import ./rules { Rule }
 import ./scores { Score }
@@ -10,22 +11,30 @@ import ./trial { Trial }
 // The two buds use this much.
 const least_mark = 2
 
+// A link has an autumn with rules, or a sky of the player's with either rules or a mark.
+pub type Link = autumn(year: Int, rules: List<Rule>) | sky(sky: Sky, offer: Offer)
 pub type Offer = antlers(List<Rule>) | challenge(mark: Int)
-pub data SkyLink { sky: Sky, offer: Offer }
+
+pub fn Link.rules(self) -> List<Rule>? {
+  match self {
+    :autumn(_, rules) | :sky(_, :antlers(rules)) => rules
+    :sky(_, :challenge(_)) => none
+  }
+}
 
 // A challenge to match the player's record under this sky, if they have one.
-pub fn challenge(sky: Sky, score: Score) -> SkyLink? {
+pub fn challenge(sky: Sky, score: Score) -> Link? {
   claim (result is none) == (score.best(sky.puzzle()) is none)
 
   // It can be won: the record's rules hold the very sky that's sent, on just the mark's bone.
   claim if result is some(link) {
-    link.sky == sky and score.best(sky.puzzle()) is some(best) and {
+    score.best(sky.puzzle()) is some(best) and {
       tried = Trial(sky.puzzle(), best.rules)
-      tried.is_held() and link.offer == :challenge(tried.bone_used())
+      tried.is_held() and link == :sky(sky, :challenge(tried.bone_used()))
     }
   }
 
-  SkyLink { sky, offer: :challenge((try score.best(sky.puzzle())).bone) }
+  :sky(sky, :challenge((try score.best(sky.puzzle())).bone))
 }
 
 // The name, the ration, and each star's name, across, up and weight.
@@ -46,12 +55,19 @@ fn read_sky(text: Str) -> Sky? {
 
 pub proof fn opens_the_sky_that_was_shared(sky: Sky) { claim read_sky(write_sky(sky)) == sky }
 
-// Reads the parts of a link. Returns none if it's damaged.
-pub fn read(sky_text: Str, rules_text: Str?, mark_text: Str?) -> SkyLink? {
+// Reads the parts of an autumn's link. Returns none if it's damaged.
+pub fn read_autumn_link(number_text: Str?, rules_text: Str?) -> Link? {
+  number = try number_text?.to_int()
+  if not (1 <= number <= autumns.size) { return none }
+  :autumn(number - 1, try notation.read(try rules_text))
+}
+
+// Reads the parts of a sky's link. Returns none if it's damaged.
+pub fn read_sky_link(sky_text: Str, rules_text: Str?, mark_text: Str?) -> Link? {
   claim if result is some(link) {
-    read_sky(sky_text) == link.sky and match link.offer {
+    link is :sky(sky, offer) and read_sky(sky_text) == sky and match offer {
       :antlers(rules) => rules_text is some(text) and notation.read(text) == rules
-      :challenge(mark) => mark_text?.to_int() == mark and 2 <= mark <= link.sky.ration
+      :challenge(mark) => mark_text?.to_int() == mark and 2 <= mark <= sky.ration
     }
   }
 
@@ -64,10 +80,10 @@ pub fn read(sky_text: Str, rules_text: Str?, mark_text: Str?) -> SkyLink? {
 
   sky = try read_sky(sky_text)
   match (rules_text, mark_text) {
-    (some(text), none) => SkyLink { sky, offer: :antlers(try notation.read(text)) }
+    (some(text), none) => :sky(sky, :antlers(try notation.read(text)))
     (none, some(text)) => {
       mark = try text.to_int()
-      if least_mark <= mark <= sky.ration { SkyLink { sky, offer: :challenge(mark) } } else { none }
+      if least_mark <= mark <= sky.ration { :sky(sky, :challenge(mark)) } else { none }
     }
     else => none
   }

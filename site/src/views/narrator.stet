@@ -1,5 +1,6 @@
 // The strip under the picture, which tells the story and has the replay's controls.
 import icons { Icon }
+import ../borrowing
 import ../game
 import ../model/autumns { autumns }
 import ../my_records
@@ -12,18 +13,20 @@ import ./slider { Slider }
 // The scrubber has this many positions.
 const scrubber_steps = 400
 
+live is_borrowed = borrowing.is_borrowed(game.rules)
+
 live opening: Caption = match game.sky {
   some(sky) => story.own_sky_opening(sky.name, my_skies.score(sky).mark, my_records.best?.bone)
   none => story.autumn_opening(game.year)
 }
 
 live caption = match playback.cue {
-  some(cue) => story.caption(game.trial, cue.event, is_borrowed: game.is_borrowed)
+  some(cue) => story.caption(game.trial, cue.event, is_borrowed: @is_borrowed)
   none => @opening
 }
 
 live is_autumn_held = game.sky is none and game.trial.is_held()
-live is_fable_over = @is_autumn_held and not game.is_borrowed and saved.is_every_autumn_held
+live is_fable_over = @is_autumn_held and not @is_borrowed and saved.is_every_autumn_held
 
 pub view Narrator() {
   <section class="narrator" class.ending={playback.is_ending} aria-label="The story" tabindex="-1">

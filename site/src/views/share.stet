@@ -3,7 +3,7 @@ import widgets/dialog
 import widgets/toasts
 import ../game
 import ../links
-import ../model/sharing { SkyLink }
+import ../model/sharing
 import ../my_skies
 
 // A sky of the player's has no challenge until they have a record for it.
@@ -13,10 +13,10 @@ var offered: Links? = none
 
 fn offer_links() {
   @offered = match game.sky {
-    none => :for_autumn(links.address_of(game.year, game.rules))
+    none => :for_autumn(links.address_of(:autumn(game.year, game.rules)))
     some(sky) => :for_sky(
-      links.address_of_sky(SkyLink { sky, offer: :antlers(game.rules) }),
-      sharing.challenge(sky, my_skies.score(sky)).map(link => links.address_of_sky(link)),
+      links.address_of(:sky(sky, :antlers(game.rules))),
+      sharing.challenge(sky, my_skies.score(sky)).map(link => links.address_of(link)),
     )
   }
 }

@@ -42,7 +42,7 @@ view Entry(kept: Kept) {
   live best = @score.best(kept.sky.puzzle())
 
   <div class="entry" role="none">
-    <menus.RadioItem checked={game.sky_id == kept.id} on.click={game.show_sky(kept.id)}>
+    <menus.RadioItem checked={game.sky_id == kept.id} on.click={game.go_to_sky(kept.id)}>
       <span class="name">{kept.sky.name}</span>
       if @score.mark is some(mark) { <small>"mark {mark}"</small> }
       if @best is some(best) {
