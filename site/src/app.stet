@@ -4,6 +4,7 @@ import widgets/tabs
 import widgets/toasts
 import widgets/tooltips
 import ./borrowing
+import ./changes
 import ./game
 import ./my_records
 import ./my_skies
@@ -30,9 +31,9 @@ claim never uses Storage.set except [
 ]
 
 // Each of that module's writes to a sky, a record or a mark is made only for the job that needs it.
-claim never uses my_skies.add except [game.start_sky, opening.receive]
-claim never uses my_skies.rehang except [game.edit_sky, game.retrace]
-claim never uses my_skies.delete except [game.delete_sky]
+claim never uses my_skies.add except [changes.start_sky, opening.receive]
+claim never uses my_skies.rehang except [changes.edit_sky, changes.retrace]
+claim never uses my_skies.delete except [changes.delete_sky]
 claim never uses my_skies.note_held except [my_records.note_outcome]
 claim never uses my_skies.note_mark except [opening.receive]
 
@@ -53,8 +54,8 @@ const commands: List<shortcuts.Command<Shortcut>> = [
 
 fn run(shortcut: Shortcut) {
   match shortcut {
-    :undo => game.undo_change()
-    :redo => game.redo_change()
+    :undo => changes.undo()
+    :redo => changes.redo()
   }
 }
 

@@ -3,6 +3,7 @@
 import router
 import widgets/toasts
 import ./game
+import ./history
 import ./links { Address }
 import ./model/sharing { Offer }
 import ./model/skies { Sky }
@@ -34,7 +35,7 @@ fn open(address: Address) {
     :damaged(_) => toasts.show("That link is damaged, so here are your own rules.", kind: :warning)
     :sound(:autumn(year, rules)) => {
       game.show_autumn(year)
-      game.swap_in(rules)
+      history.record(:swap, rules)
     }
     :sound(:sky(sky, offer)) => receive(sky, offer)
   }
@@ -42,7 +43,7 @@ fn open(address: Address) {
 
 fn receive(sky: Sky, offer: Offer) {
   match offer {
-    :antlers(theirs) => game.swap_in(theirs)
+    :antlers(theirs) => history.record(:swap, theirs)
     :challenge(mark) => my_skies.note_mark(sky, mark)
   }
 

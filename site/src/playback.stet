@@ -45,6 +45,13 @@ fn move_to(seconds: F64) {
   if @is_at_end { pause() }
 }
 
+// A drag changes the sky on show before any edit is made, and so may another tab.
+task close_stale_replay {
+  restart on game.sky
+
+  close()
+}
+
 task advance {
   run while @is_playing
 

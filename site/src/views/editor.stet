@@ -4,7 +4,9 @@ import extra/sortable { Sortable }
 import widgets/menus
 import widgets/tabs
 import widgets/toasts
+import ../changes
 import ../game
+import ../history
 import ../model/patterns { answers, patterns }
 import ../model/rules { Rule, max_rules }
 import ../my_records
@@ -49,7 +51,7 @@ pub view Editor() {
     }
     <footer>
       if @shows_stars {
-        <button class="small" on.click={game.edit_sky(:add_star)}>
+        <button class="small" on.click={changes.edit_sky(:add_star)}>
           <Icon name={icons.plus}/>
           "Add a star"
         </button>
@@ -57,7 +59,7 @@ pub view Editor() {
         <button
           class="small"
           disabled={game.rules.size >= max_rules}
-          on.click={game.revise(:add_rule)}
+          on.click={changes.revise(:add_rule)}
         >
           <Icon name={icons.plus}/>
           "Add a rule"
@@ -68,8 +70,8 @@ pub view Editor() {
         class="ghost small icon end"
         aria-label="Undo"
         data-tip="Undo"
-        disabled={not game.history.can_undo()}
-        on.click={game.undo_change()}
+        disabled={not history.can_undo}
+        on.click={changes.undo()}
       >
         <Icon name={icons.undo_2}/>
       </button>
@@ -77,8 +79,8 @@ pub view Editor() {
         class="ghost small icon"
         aria-label="Redo"
         data-tip="Redo"
-        disabled={not game.history.can_redo()}
-        on.click={game.redo_change()}
+        disabled={not history.can_redo}
+        on.click={changes.redo()}
       >
         <Icon name={icons.redo_2}/>
       </button>
@@ -95,7 +97,7 @@ view Rules() {
       name={rule => rule.action.move.label}
       label="Rules"
       by_handle_only
-      on.move={game.reorder(value)}
+      on.move={changes.reorder(value)}
     >
       view row(rule) { <RuleCard rule={rule} number={number_of(rule)}/> }
     </Sortable>
@@ -117,20 +119,22 @@ view Patterns() {
       "Patterns"
     }
     for pattern in patterns {
-      <menus.MenuItem on.click={game.adopt(pattern.rules)}>{pattern.name}</menus.MenuItem>
+      <menus.MenuItem on.click={changes.adopt(pattern.rules)}>{pattern.name}</menus.MenuItem>
     }
     <hr/>
     if my_records.best is some(best) {
-      <menus.MenuItem on.click={game.adopt(best.rules)}>
+      <menus.MenuItem on.click={changes.adopt(best.rules)}>
         "My best for this {if game.sky is none { "autumn" } else { "sky" }}"
       </menus.MenuItem>
     }
     if game.sky is none {
-      <menus.MenuItem on.click={game.adopt(answers[game.year])}>"Show me an answer"</menus.MenuItem>
+      <menus.MenuItem on.click={changes.adopt(answers[game.year])}>
+        "Show me an answer"
+      </menus.MenuItem>
     }
     for index, entry in saved.entries key index {
       <div class="entry" role="none">
-        <menus.MenuItem on.click={game.adopt(entry.rules)}>
+        <menus.MenuItem on.click={changes.adopt(entry.rules)}>
           "My earlier rules {index + 1}"
         </menus.MenuItem>
         <menus.MenuItem aria-label="Remove my earlier rules {index + 1}" on.click={remove(entry)}>

@@ -1,6 +1,7 @@
 // The strip under the picture, which tells the story and has the replay's controls.
 import icons { Icon }
 import ../borrowing
+import ../changes
 import ../game
 import ../model/autumns { autumns }
 import ../my_records
@@ -66,7 +67,7 @@ fn close() {
 }
 
 fn next_autumn() {
-  game.go_to(game.year + 1)
+  changes.go_to_autumn(game.year + 1)
   Window.focus("settle")
 }
 

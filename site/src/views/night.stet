@@ -1,5 +1,7 @@
 // The canvas, which is painted again whenever what it shows or its size changes.
 import browser
+import ../changes
+import ../complaints
 import ../drawing/dragging { Grip }
 import ../drawing/picture
 import ../drawing/pointing
@@ -91,7 +93,8 @@ fn move(event: PointerEvent) {
 
   // The card would hide the antlers as they regrow.
   @asking = none
-  game.preview_edit(wanted)
+  from = copy game.saved_sky else return
+  game.show_preview(changes.attempt(from, wanted) else return)
 }
 
 // The whole drag is one edit, which is made or refused where the star is dropped.
@@ -99,7 +102,7 @@ fn release(event: PointerEvent) {
   if @grip?.pointer != event.id { return }
   wanted = drag_to(event)
   let_go()
-  game.edit_sky(wanted else return)
+  changes.edit_sky(wanted else return)
 }
 
 fn drag_to(event: PointerEvent) -> Edit? {
@@ -119,7 +122,7 @@ fn hold_page_still(handle: EventHandle) {
 
 fn let_go() {
   @grip = none
-  game.end_preview()
+  game.show_preview(none)
 }
 
 // An Undo or another tab's edit calls off a drag, and may have taken away its star.
@@ -192,7 +195,7 @@ pub view Night() {
     ></canvas>
     <p id="night-keys" class="keys">"← → for each star, ↑ ↓ for each branch"</p>
     if playback.cue is some(cue) and cue.event is not :growing | :sinking { <Legend/> }
-    if game.complaint is some(why) { <p class="complaint" role="alert">{why}</p> }
+    if complaints.reason is some(why) { <p class="complaint" role="alert">{why}</p> }
     <div aria-live="polite">
       if @subject is some(subject) and @anchor is some(anchor) {
         <Card subject={subject} anchor={anchor}/>

@@ -1,5 +1,6 @@
 // One rule, as a sentence whose parts can be changed.
 import icons { Icon }
+import ../changes
 import ../game
 import ../model/rules { Action, Condition, Move, Rule, Scale, Test, Unit, max_conditions }
 import ./night { spotlight }
@@ -27,7 +28,7 @@ pub view RuleCard(rule: Rule, number: Int) {
         <button
           class="ghost small"
           aria-label="Add a condition to rule {number}"
-          on.click={game.revise(:add_condition(rule.id))}
+          on.click={changes.revise(:add_condition(rule.id))}
         >
           <Icon name={icons.plus}/>
           if rule.conditions.is_empty() { "if" } else { "and" }
@@ -38,7 +39,7 @@ pub view RuleCard(rule: Rule, number: Int) {
         aria-label="Delete rule {number}"
         on.click={
           spotlight(none)
-          game.revise(:remove_rule(rule.id))
+          changes.revise(:remove_rule(rule.id))
         }
       >
         <Icon name={icons.trash}/>
@@ -49,9 +50,9 @@ pub view RuleCard(rule: Rule, number: Int) {
         name="{@name}, condition {position + 1}"
         word={if position == 0 { "If" } else { "and" }}
         condition={condition}
-        on.change={game.revise(:set_condition(rule.id, position, value))}
-        on.slide={game.slide("{rule.id} {position}", :set_condition(rule.id, position, value))}
-        on.remove={game.revise(:remove_condition(rule.id, position))}
+        on.change={changes.revise(:set_condition(rule.id, position, value))}
+        on.slide={changes.slide("{rule.id} {position}", :set_condition(rule.id, position, value))}
+        on.remove={changes.revise(:remove_condition(rule.id, position))}
       />
     }
     <ActionLine
@@ -60,8 +61,8 @@ pub view RuleCard(rule: Rule, number: Int) {
         if not rule.conditions.is_empty() { "then" } else if number > 1 { "Else" } else { "Just" }
       }
       action={rule.action}
-      on.change={game.revise(:set_action(rule.id, value))}
-      on.slide={game.slide("{rule.id} move", :set_action(rule.id, value))}
+      on.change={changes.revise(:set_action(rule.id, value))}
+      on.slide={changes.slide("{rule.id} move", :set_action(rule.id, value))}
     />
   </div>
 }

@@ -1,7 +1,8 @@
 // The fields for a sky of the player's. One that's refused goes back to what it was.
 import icons { Icon }
 import widgets/shortcuts
-import ../game
+import ../changes
+import ../complaints
 import ../model/skies { Hung, Sky }
 
 pub view SkyForm(sky: Sky) {
@@ -12,8 +13,8 @@ pub view SkyForm(sky: Sky) {
     if @is_typing or not event.in_text_field { return }
     keys = shortcuts.keys_of(event) else return
     match keys {
-      "mod+z" => game.undo_change()
-      "mod+shift+z" => game.redo_change()
+      "mod+z" => changes.undo()
+      "mod+shift+z" => changes.redo()
       else => return
     }
 
@@ -29,13 +30,13 @@ pub view SkyForm(sky: Sky) {
     on.keydown={take_keys(event)}
   >
     <div class="whole">
-      <label>"Name" <input value={sky.name} on.change={game.edit_sky(:rename(value))}/></label>
+      <label>"Name" <input value={sky.name} on.change={changes.edit_sky(:rename(value))}/></label>
       <label>
         "Ration"
         <NumberField
           label="Ration"
           number={sky.ration}
-          on.change={game.edit_sky(:set_ration(value))}
+          on.change={changes.edit_sky(:set_ration(value))}
         />
       </label>
     </div>
@@ -51,27 +52,27 @@ view StarFields(index: Int, star: Hung) {
     <input
       aria-label="Star {index + 1}, name"
       value={star.name}
-      on.change={game.edit_sky(:rename_star(index, value))}
+      on.change={changes.edit_sky(:rename_star(index, value))}
     />
     <NumberField
       label="{star.name}, across"
       number={star.across}
-      on.change={game.edit_sky(:move_star(index, value, star.up))}
+      on.change={changes.edit_sky(:move_star(index, value, star.up))}
     />
     <NumberField
       label="{star.name}, up"
       number={star.up}
-      on.change={game.edit_sky(:move_star(index, star.across, value))}
+      on.change={changes.edit_sky(:move_star(index, star.across, value))}
     />
     <NumberField
       label="{star.name}, weight"
       number={star.weight}
-      on.change={game.edit_sky(:reweigh_star(index, value))}
+      on.change={changes.edit_sky(:reweigh_star(index, value))}
     />
     <button
       class="ghost small icon"
       aria-label="Remove {star.name}"
-      on.click={game.edit_sky(:remove_star(index))}
+      on.click={changes.edit_sky(:remove_star(index))}
     >
       <Icon name={icons.trash}/>
     </button>
@@ -87,7 +88,7 @@ view NumberField(label: Str, number: Int, on.change: Int) {
       if value.to_int() is some(typed) {
         on.change(typed)
       } else {
-        game.explain("That has to be a whole number.")
+        complaints.show("That has to be a whole number.")
       }
     }
   />

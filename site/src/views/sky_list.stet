@@ -2,6 +2,7 @@
 import icons { Icon }
 import widgets/dialog
 import widgets/menus
+import ../changes
 import ../game
 import ../model/skies { Kept }
 import ../my_skies
@@ -9,7 +10,7 @@ import ./editor
 import ./years { Award }
 
 fn start_sky() {
-  game.start_sky()
+  changes.start_sky()
   editor.show_stars()
 }
 
@@ -22,7 +23,7 @@ action ask_to_delete(kept: Kept) {
     accept: "Delete",
     is_destructive: true,
   )
-  if is_sure { game.delete_sky(kept.id) }
+  if is_sure { changes.delete_sky(kept.id) }
 }
 
 pub view SkyList() {
@@ -42,7 +43,7 @@ view Entry(kept: Kept) {
   live best = @score.best(kept.sky.puzzle())
 
   <div class="entry" role="none">
-    <menus.RadioItem checked={game.sky_id == kept.id} on.click={game.go_to_sky(kept.id)}>
+    <menus.RadioItem checked={game.sky_id == kept.id} on.click={changes.go_to_sky(kept.id)}>
       <span class="name">{kept.sky.name}</span>
       if @score.mark is some(mark) { <small>"mark {mark}"</small> }
       if @best is some(best) {

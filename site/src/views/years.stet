@@ -1,6 +1,7 @@
 // The row of autumns to choose from.
 import icons { Icon }
 import widgets/tabs
+import ../changes
 import ../game
 import ../model/autumns { autumns }
 import ../saved
@@ -15,7 +16,7 @@ pub view Years() {
     aria-label="Autumns"
     items={years}
     selected={if game.sky is none { game.year } else { no_year }}
-    on.select={game.go_to(value)}
+    on.select={changes.go_to_autumn(value)}
   >
     view label(year) {
       name = autumns[year].constellation
