@@ -1,3 +1,4 @@
+import ../input/pointing
 import ../model/autumns { autumns }
 import ../model/hanging { drawn_sky }
 import ../model/patterns { answers }
@@ -8,7 +9,6 @@ import ../model/skies { Sky }
 import ../model/stars { star_at }
 import ../model/trial { spikes }
 import ./camera { Camera }
-import ./pointing
 import ./scene { Scene, point_radius }
 
 test "stars that share a tip pile up, so that none is hidden" {

@@ -1,8 +1,7 @@
 // extra/sortable lifts a row as soon as a finger moves on its handle, though that finger may only
 // mean to scroll. So its moves are hidden from the list, unless it first rests there.
 import browser
-import ../drawing/pressing { Press }
-import ../drawing/vector { Vector }
+import ../input/pressing { Press }
 
 const rest = 300ms
 
@@ -20,18 +19,14 @@ action land(event: browser.PointerEvent) {
   @hidden = none
   handle = event.target?.as<Element>()?.closest(".sortable-handle")
   if handle is none or event.pointer_type != "touch" { return }
-  @hidden = Press { start: pixel_of(event) }
+  @hidden = Press(event.client_x, event.client_y)
   await sleep(rest)
   if @hidden?.gesture == :tap { @hidden = none }
 }
 
 fn hide(event: browser.PointerEvent) {
   if event.pointer_type == "touch" and edit @hidden is some(press) {
-    press.move_to(pixel_of(event))
+    press.move_to(event.client_x, event.client_y)
     event.stop_immediate_propagation()
   }
-}
-
-fn pixel_of(event: browser.PointerEvent) -> Vector {
-  Vector { x: event.client_x, y: event.client_y }
 }

@@ -2,13 +2,14 @@
 import browser
 import ../changes
 import ../complaints
-import ../drawing/dragging { Grip }
 import ../drawing/picture
-import ../drawing/pointing
 import ../drawing/staging
-import ../drawing/touring
 import ../drawing/vector { Vector }
 import ../game
+import ../input/dragging { Grip }
+import ../input/pointing
+import ../input/pressing { Press }
+import ../input/touring
 import ../model/hanging { Edit }
 import ../model/rules { Rule }
 import ../model/skies { Sky }
@@ -64,8 +65,6 @@ pub fn spotlight(rule: Int?) { @spotlit_rule = rule }
 
 fn point(event: PointerEvent) { @asking = :pointer(Vector { x: event.x, y: event.y }) }
 
-fn pixel_of(event: PointerEvent) -> Vector { Vector { x: event.client_x, y: event.client_y } }
-
 fn place_under(event: PointerEvent) -> Vector {
   @scene.camera.from_canvas(Vector { x: event.x, y: event.y }, @size)
 }
@@ -74,7 +73,7 @@ fn place_under(event: PointerEvent) -> Vector {
 // finger that's beside the stars may only be scrolling, so it leaves the field alone.
 fn finish_typing(down: browser.PointerEvent) {
   place = @scene.camera.from_canvas(Vector { x: down.offset_x, y: down.offset_y }, @size)
-  if down.pointer_type == "touch" and dragging.star_near(@scene, place) is none { return }
+  if down.pointer_type == "touch" and pointing.star_to_pick_up(@scene, place) is none { return }
   if document.active_element?.as<HTMLInputElement>() is some(field) { field.blur() }
 }
 
@@ -82,7 +81,8 @@ fn press(event: PointerEvent) {
   if @grip is some(held) and held.pointer != event.id { return }
   point(event)
   if game.sky is not none and event.button == 0 {
-    @grip = dragging.grip_at(@scene, event.id, pixel_of(event), place_under(event))
+    @grip =
+      dragging.grip_at(@scene, event.id, Press(event.client_x, event.client_y), place_under(event))
     @work_at_press = @work
   }
 }
@@ -108,7 +108,8 @@ fn release(event: PointerEvent) {
 fn drag_to(event: PointerEvent) -> Edit? {
   place = place_under(event)
   if edit @grip is some(held) and held.pointer == event.id {
-    return held.drag_to(pixel_of(event), place)
+    held.press.move_to(event.client_x, event.client_y)
+    return held.drag_to(place)
   }
 
   none

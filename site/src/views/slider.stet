@@ -1,15 +1,15 @@
 // A slider that a finger can scroll past. The browser's own jumps to a finger as soon as it lands,
 // so this one holds that value back until it's clear what the finger is doing.
 import browser
-import ../drawing/pressing { Press }
-import ../drawing/vector { Vector }
+import ../input/pressing { Press }
 
 pub view Slider(position: Int, on.slide: Int, ...input) {
   var finger: Press? = none
   var held_back: Int? = none
 
   fn land(touch: TouchEvent) {
-    @finger = Press { start: pixel_of(touch) }
+    landed = touch.changed_touches[0]
+    @finger = Press(landed.client_x, landed.client_y)
 
     // This finger came down on a page that was still gliding, and only stops it.
     if not touch.cancelable { leave_to_scroll() }
@@ -20,7 +20,11 @@ pub view Slider(position: Int, on.slide: Int, ...input) {
   }
 
   fn follow(touch: TouchEvent) {
-    if edit @finger is some(press) { press.move_to(pixel_of(touch)) }
+    if edit @finger is some(press) {
+      moved = touch.changed_touches[0]
+      press.move_to(moved.client_x, moved.client_y)
+    }
+
     if @finger?.gesture == :sideways { pass_on() }
   }
 
@@ -55,9 +59,4 @@ pub view Slider(position: Int, on.slide: Int, ...input) {
 
 fn touch_of(handle: EventHandle) -> TouchEvent {
   browser.event_of(handle)?.as<TouchEvent>() else panic("only a touch's handler asks")
-}
-
-fn pixel_of(touch: TouchEvent) -> Vector {
-  finger = touch.changed_touches[0]
-  Vector { x: finger.client_x, y: finger.client_y }
 }

@@ -1,9 +1,7 @@
+import ../drawing/staging
 import ../model/samples { crowding_text }
 import ../model/trial { tried }
 import ../replay/timeline { Cue }
-import ./dragging
-import ./scene { Light }
-import ./staging
 
 test "each of two stars that overlap on neighboring tips can be pointed at" {
   scene = staging.replaying(tried(0, crowding_text), Cue { event: :bearing, progress: 1.0 })
@@ -30,5 +28,5 @@ test "however stars crowd, a number points to its own star, or to one painted ri
 test "midway between two stars, the note is the later one's, and a drag takes the earlier" {
   lights = [-0.2, 0.2].map(x => Light { place: Vector { x }, weight: 1 })
   scene = Scene { bones: [], lights, figure: [] }
-  expect subject_at(scene, Vector {}) == :star(1) and dragging.star_near(scene, Vector {}) == 0
+  expect subject_at(scene, Vector {}) == :star(1) and star_to_pick_up(scene, Vector {}) == 0
 }

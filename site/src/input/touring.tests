@@ -1,5 +1,5 @@
+import ../drawing/staging
 import ../model/trial { forked_trial, tried }
-import ./staging
 
 test "one antler is toured before the other, and the stars from left to right" {
   trial = forked_trial()

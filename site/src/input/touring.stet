@@ -1,7 +1,7 @@
 // The order in which the arrow keys visit what's in a scene.
+import ../drawing/scene { Scene }
 import ../model/antlers { Branch }
 import ../replay/notes { Subject }
-import ./scene { Scene }
 
 pub fn stars(scene: Scene) -> List<Subject> {
   left_to_right = List
