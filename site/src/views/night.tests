@@ -7,6 +7,7 @@ import ../model/autumns { autumns }
 import ../model/patterns { first_rules }
 import ../model/samples { parsed, twin_text }
 import ../model/trial { Trial, harmless_first_crack, tried }
+import ../replay/notes { Subject }
 import ../replay/timeline { Event }
 
 with test_tabs

@@ -3,8 +3,8 @@ import icons { Icon }
 import ../changes
 import ../game
 import ../model/rules { Action, Condition, Move, Rule, Scale, Test, Unit, max_conditions }
-import ./night { spotlight }
 import ./slider { Slider }
+import ./viewport { spotlight }
 
 pub view RuleCard(rule: Rule, number: Int) {
   live name = "Rule {number}"
