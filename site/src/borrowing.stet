@@ -1,6 +1,5 @@
-// Which rules are borrowed. Those are the rules of the link that a page was opened from, unless
-// they were already the player's own. They earn no record, and all of this lasts only as long as
-// the tab.
+// Which rules are borrowed, and so earn no record. They're the rules of the link that a page was
+// opened from, unless they were already the player's own. It all lasts only as long as the tab.
 import browser
 import json { Json }
 import router

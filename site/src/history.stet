@@ -1,5 +1,4 @@
-// The rules in the editor, and the steps that Undo and Redo go through. ./changes carries those
-// out.
+// The rules in the editor, and the steps that Undo and Redo go through.
 import extra/undo
 import ./model/patterns
 import ./model/rules { Rule }

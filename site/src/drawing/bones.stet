@@ -1,7 +1,7 @@
 // Paints the antlers.
 import browser
 import math { pi }
-import ./brush { Pen, disc, glow, rgb }
+import ./brush { Pen, glow, rgb }
 import ./scene { Bone }
 import ./vector { Vector }
 

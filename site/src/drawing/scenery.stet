@@ -5,7 +5,8 @@ import ./brush { Pen, disc, glow, rgb, shape, wash }
 import ./camera { ground }
 import ./vector { Vector }
 
-// The scenery runs this far each way, which is more than any window shows.
+// The scenery runs this many hands each way. A very wide picture shows more than that, as on a
+// phone that's held sideways, and its edges then keep old paint. README.md has that as a known bug.
 const extent = 60.0
 
 data Speck { place: Vector, radius: F64, opacity: F64 }

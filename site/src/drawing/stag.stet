@@ -1,6 +1,6 @@
 // The stag, who stands side on and turns his head to face us. The outlines are SVG paths, in hands.
 import browser
-import ./brush { Pen, disc, glow, rgb, shape, wash }
+import ./brush { Pen, disc, shape, wash }
 import ./vector { Vector }
 
 const far_legs = """

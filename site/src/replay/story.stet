@@ -5,12 +5,12 @@ import ./timeline { Event }
 
 pub data Caption { title: Text, text: Text }
 
-pub fn autumn_opening(year: Int) -> Caption {
+pub fn autumn_introduction(year: Int) -> Caption {
   Caption { title: "Autumn {year + 1}: {autumns[year].constellation}", text: autumns[year].tale }
 }
 
 // `record` is the least bone that the player has held this sky of theirs on.
-pub fn own_sky_opening(name: Str, mark: Int?, record: Int?) -> Caption {
+pub fn own_sky_introduction(name: Str, mark: Int?, record: Int?) -> Caption {
   hint = "Drag the stars to hang them where you like."
   text = match (mark, record) {
     (some(bone), _) =>

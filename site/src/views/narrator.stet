@@ -16,14 +16,14 @@ const scrubber_steps = 400
 
 live is_borrowed = borrowing.is_borrowed(game.rules)
 
-live opening: Caption = match game.sky {
-  some(sky) => story.own_sky_opening(sky.name, my_skies.score(sky).mark, my_records.best?.bone)
-  none => story.autumn_opening(game.year)
+live introduction: Caption = match game.sky {
+  some(sky) => story.own_sky_introduction(sky.name, my_skies.score(sky).mark, my_records.best?.bone)
+  none => story.autumn_introduction(game.year)
 }
 
 live caption = match playback.cue {
   some(cue) => story.caption(game.trial, cue.event, is_borrowed: @is_borrowed)
-  none => @opening
+  none => @introduction
 }
 
 live is_autumn_held = game.sky is none and game.trial.is_held()
