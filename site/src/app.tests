@@ -1,7 +1,25 @@
 import test_tabs { css, open_tab }
-import ./helpers { new_sky, settle }
+import ./helpers { caption, moves, new_sky, settle, tally, title }
 
 with test_tabs
+
+test "README.md's first sky goes as it says" {
+  set_time_limit(2m)
+  tab = open_tab("/")
+  expect title(tab) == "Autumn 1: The Crown" and moves(tab).size == 5
+  expect tally(tab)[0] == "108 of 200"
+  settle(tab)
+  expect title(tab) == "The Crown has fallen"
+  expect caption(tab).contains("The left beam, at the skull, gave way first.")
+  expect tab.value("Rule 2, condition 2") == "thinner"
+  expect tab.value("Rule 2, condition 2, amount") == "2"
+  tab.type("Rule 2, condition 2, amount", "3")
+  expect tally(tab)[0] == "194 of 200"
+  settle(tab)
+  expect title(tab) == "The Crown is held"
+  expect caption(tab)
+    == "All 6 stars rest on 194 units of bone. A thrifty stag could do it with 120."
+}
 
 test "the sky is painted darker overhead than at the horizon" {
   tab = open_tab("/")
