@@ -1,12 +1,15 @@
 // A player may still meet an older page, in a tab that was left open, in the browser's cache or
 // after a rollback. "The earlier page" is commit 0dbbbfe, and "the tidied page" is 2f82154.
 import json { Json }
-import test_tabs { BrowserTab, open_blank_tab }
-import ./helpers { awards, open_with, pick, save_rules, settle }
+import random
+import test_tabs { BrowserTab, css, open_blank_tab }
+import ./helpers {
+  awards, crown_link, link_to, open_with, open_with_rules, pick, save_rules, settle,
+}
 import ./model/autumns { autumns }
 import ./model/notation
 import ./model/patterns { answers }
-import ./model/samples { fork_text, forks_at }
+import ./model/samples { fork_text, forks_at, thrifty_text }
 import ./model/trial { Trial }
 
 with test_tabs
@@ -126,4 +129,86 @@ test "records that don't count hide no others, here or on the earlier page" {
   expect awards(tab) == ["held thriftily on 120"]
   answer(tab, "Geese")
   expect Older.earlier.shows(tab) == [(0, 120), (1, 154)]
+}
+
+// Rules that hold an autumn, and the bone that they use.
+data Feat { year: Int, rules: Text, bone: Int }
+
+const feats: List<Feat> = [
+  Feat { year: 0, rules: answer_for(0), bone: 194 },
+  Feat { year: 0, rules: forks_at(32), bone: 124 },
+  Feat { year: 0, rules: fork_text, bone: 120 },
+  Feat { year: 0, rules: thrifty_text, bone: 86 },
+  Feat { year: 1, rules: answer_for(1), bone: 154 },
+  Feat { year: 2, rules: answer_for(2), bone: 170 },
+]
+
+// None of these counts, though the tidied page can read them all.
+const idle_records: List<Text> = [
+  `[0,{"bone":2,"rules":"extend"}]`,
+  `[1,{"rules":"wobble"}]`,
+  `[2,{}]`,
+  `[3,{"bone":"few","rules":null,"mark":9}]`,
+  `[7,{"rules":"rest"}]`,
+  `[-1,{"bone":2.5,"rules":"rest"}]`,
+]
+
+test "through any turns on the three pages, each shows the least bone that I've held an autumn on" {
+  set_time_limit(4m)
+  var rng = random.new(each(1, 2, 3, 4))
+  tab = open_with(key, `{"bests":[` + idle_records.filter(_ => rng.below(3) > 0).join(",") + "]}")
+  var least = Map<Int, Int>()
+
+  // The earlier page needn't read what the tidied one saved, until this one has saved a record.
+  var is_tidied = true
+  for _ in 0..12 {
+    Feat { year, rules, bone } = feats[rng.below(feats.size)]
+    is_record = bone < (least.get(year) else Int.max_value())
+    if is_record { least[year] = bone }
+    turn = rng.below(5)
+    if turn == 0 {
+      Older.tidied.hold(tab, year, rules)
+      if is_record { is_tidied = true }
+    } else if turn <= 2 and not is_tidied {
+      Older.earlier.hold(tab, year, rules)
+    } else {
+      tab.store(:local, "antlers.draft", json.fill(`{"year":?,"rules":?}`, year, rules))
+      tab.reload()
+      settle(tab)
+      if is_record { is_tidied = false }
+    }
+
+    expected = least.map((held, figure) => (held, figure)).sorted()
+    expect tab.texts(css(".award small")) == expected.map(it => "{it.1}")
+    expect Older.tidied.shows(tab) == expected
+    if not is_tidied { expect Older.earlier.shows(tab) == expected }
+  }
+}
+
+// Both older pages keep everything else as these types, which mustn't follow the code either.
+data OlderDraft is Json { year: Int = 0, rules: Text? = none, set_aside: List<Text> = [] }
+data OlderLoans is Json { by_page: Map<Text, Text?> = Map() }
+data OlderStar is Json { name: Text, across: Int, up: Int, weight: Int }
+data OlderSky is Json { name: Text, ration: Int, stars: List<OlderStar> }
+data OlderScore is Json { rules: Text? = none, mark: Int? = none }
+
+test "the older pages can read everything else that this one saves, with no field left over" {
+  set_time_limit(2m)
+  tab = open_with_rules(forks_at(32))
+  tab.visit(link_to(1, "extend"))
+  loans = json.decode_strict<OlderLoans>(tab.stored(:session, "antlers.loans") else "")
+  expect loans.by_page.values() == [some("extend")]
+  expect json.decode<Text?>(tab.stored(:session, "antlers.borrowed") else "") == "extend"
+  pick(tab, "Show me an answer")
+  expect json.decode_strict<OlderDraft>(tab.stored(:local, "antlers.draft") else "")
+    == OlderDraft { year: 0, rules: answer_for(0), set_aside: [forks_at(32)] }
+
+  tab.visit(crown_link("mark=130", 200))
+  settle(tab)
+  id = json.decode<Text>(tab.stored(:local, "antlers.shown") else "")
+  sky = json.decode_strict<OlderSky>(tab.stored_file("antlers.skies/{id}")?.text() else "")
+  expect sky.name == "Ring" and sky.ration == 200 and sky.stars.size == 6
+  shape = "[200,[[-8,10,2],[-5,13,1],[-2,11,2],[2,11,2],[5,13,1],[8,10,2]]]"
+  expect json.decode_strict<OlderScore>(tab.stored_file("antlers.scores/{shape}")?.text() else "")
+    == OlderScore { rules: answer_for(0), mark: 130 }
 }
