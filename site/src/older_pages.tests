@@ -131,6 +131,16 @@ test "records that don't count hide no others, here or on the earlier page" {
   expect Older.earlier.shows(tab) == [(0, 120), (1, 154)]
 }
 
+test "a record that's been damaged in any part hides no other, here or on the older pages" {
+  set_time_limit(2m)
+  damaged = each(`[3,{"rules":5}]`, `[3,null]`, `["Anvil",{"rules":"rest"}]`, "[3]", "3")
+  crown = json.fill(`[0,{"rules":?}]`, fork_text)
+  tab = open_with(key, `{"bests":[` + "{damaged},{crown}]}")
+  expect awards(tab) == ["held thriftily on 120"]
+  answer(tab, "Geese")
+  for older in Older.all { expect older.shows(tab) == [(0, 120), (1, 154)] }
+}
+
 // Rules that hold an autumn, and the bone that they use.
 data Feat { year: Int, rules: Text, bone: Int }
 
