@@ -9,6 +9,7 @@ import ./helpers {
 import ./model/autumns { autumns }
 import ./model/notation
 import ./model/patterns { answers }
+import ./model/records { Records }
 import ./model/samples { fork_text, forks_at, thrifty_text }
 import ./model/trial { Trial }
 
@@ -61,14 +62,14 @@ fn Older.hold(self, tab: BrowserTab, year: Int, rules: Text) {
   if @shows(tab).any(best => best.0 == year and best.1 <= bone) { return }
   match self {
     :earlier => {
-      var records = earlier_records(tab)
-      records.bests[year] = EarlierBest { bone, rules }
-      tab.store(:local, key, json.encode(records))
+      var saved = earlier_records(tab)
+      saved.bests[year] = EarlierBest { bone, rules }
+      tab.store(:local, key, json.encode(saved))
     }
     :tidied => {
-      var records = tidied_records(tab)
-      records.bests[year] = TidiedBest { rules }
-      tab.store(:local, key, json.encode(records))
+      var saved = tidied_records(tab)
+      saved.bests[year] = TidiedBest { rules }
+      tab.store(:local, key, json.encode(saved))
     }
   }
 }
@@ -191,7 +192,25 @@ test "through any turns on the three pages, each shows the least bone that I've 
     expected = least.map((held, figure) => (held, figure)).sorted()
     expect tab.texts(css(".award small")) == expected.map(it => "{it.1}")
     expect Older.tidied.shows(tab) == expected
-    if not is_tidied { expect Older.earlier.shows(tab) == expected }
+    if is_tidied { continue }
+    expect Older.earlier.shows(tab) == expected
+
+    // Otherwise a tab of that page that was left open would refuse to save.
+    expect json.encode(earlier_records(tab)) == tab.stored(:local, key)
+  }
+}
+
+test "this page writes back exactly what an older one saved, so an open tab can add to it" (
+  bests: List<(i8, i16, Text)>,
+) {
+  var earlier = EarlierRecords {}, tidied = TidiedRecords {}
+  for (year, bone, rules) in bests {
+    earlier.bests[year] = EarlierBest { bone, rules }
+    tidied.bests[year] = TidiedBest { rules }
+  }
+
+  for text in [json.encode(earlier), json.encode(tidied)] {
+    expect Records.read(text)?.write() == text
   }
 }
 

@@ -8,7 +8,9 @@ import ./model/rules { Rule }
 import ./model/scores { Earned }
 
 live draft = storage.slot("antlers.draft", Draft())
-live records = storage.slot("antlers.records", Records())
+
+live records =
+  storage.slot("antlers.records", Records(), from_text: Records.read, to_text: Records.write)
 
 live bests = List.filled_by(autumns.size, year => @records.value.best(year))
 

@@ -218,7 +218,7 @@ test "each autumn's record is judged by its own thrifty amount" {
     + "if beam and longer 3 then tine_in 52, if beam then bend_in 3, seek 14"
   var earned = Records()
   for year, rules in [crown, geese] { earned.note(year, parsed(rules), none) }
-  tab = open_with("antlers.records", json.encode(earned))
+  tab = open_with("antlers.records", earned.write())
   expect awards(tab) == ["held on 121", "held thriftily on 140"]
   expect tab.texts(css(".thrifty small")) == ["140"]
 }
@@ -238,7 +238,7 @@ test "holding the last autumn that was left ends the fable" {
   set_time_limit(2m)
   var others = Records()
   for year in 1..7 { others.note(year, answers[year], none) }
-  tab = open_with("antlers.records", json.encode(others))
+  tab = open_with("antlers.records", others.write())
   tab.type("Rule 2, condition 2, amount", "3")
   settle(tab)
   expect caption(tab).ends_with("the sky begins to rise.")
@@ -257,7 +257,7 @@ test "the fable doesn't end while any autumn is left" {
     if year != left { others.note(year, answers[year], none) }
   }
 
-  tab = open_with("antlers.records", json.encode(others))
+  tab = open_with("antlers.records", others.write())
   tab.click("Geese held on 154")
   tab.click("Patterns")
   tab.click("Show me an answer")

@@ -6,8 +6,14 @@ import ./rules { Rule }
 import ./scores { Earned, Score, is_new_record }
 import ./trial { Trial }
 
-// The key is a position in the list of autumns.
-pub type Records { bests: Map<Int, Score> = Map() }
+// Each key is a position in the list of autumns. `figures` has the bone that's saved with each
+// record. Nothing goes by it, but a player may still meet an earlier page that reads no records
+// unless they all have one, and then saves over them.
+pub type Records { bests: Map<Int, Score> = Map(), figures: Map<Int, Int> = Map() }
+  // Any change leaves every record with a figure.
+  claim every method {
+    identical(self, old self) or every year, _ in @bests { @figures.has(year) }
+  }
   // No record that holds its sky is ever lost or made worse.
   claim every method {
     every year, earlier in old @bests {
@@ -23,7 +29,11 @@ pub type Records { bests: Map<Int, Score> = Map() }
     }
   }
 
-pub Records is Json
+// The page saves these by `write`, and not by this line, which leaves out the figures.
+pub Records is Json {
+  is_saved = true
+  skip figures
+}
 
 pub fn Records.new() -> Records { Records {} }
 
@@ -59,5 +69,69 @@ pub fn Records.note(edit self, year: Int, rules: [Rule], borrowed: Text?) {
 
   var score = @score(year)
   score.note(autumns[year].puzzle(), rules, borrowed)
-  if score != @score(year) { @bests[year] = score }
+  if score == @score(year) { return }
+  @bests[year] = score
+  @figures = figures_for(@bests)
+}
+
+// A record that doesn't count gets 0. It's still kept, since it may hold another version's stars.
+fn figures_for(bests: Map<Int, Score>) -> Map<Int, Int> {
+  claim every year, _ in bests { result.has(year) }
+
+  var figures = Map<Int, Int>()
+  for year, score in bests {
+    earned = if autumns.get(year) is some(autumn) { score.best(autumn.puzzle()) } else { none }
+    figures[year] = earned?.bone else 0
+  }
+
+  figures
+}
+
+// Once another version of the page has saved, a tab that was left open can only save if it would
+// write back exactly the text that it finds. So these fields keep their order, and `write` gives
+// just the figures that `read` found, until a record is set.
+data WrittenBest is Json { bone: Int?, rules: Text }
+data Written { bests: Map<Int, WrittenBest> }
+Written is Json { is_saved = true }
+
+pub fn Records.write(self) -> Text {
+  // The text has each record's rules and figure, and no other record.
+  claim any written: Written {
+    json.spells(result, written)
+      and (every year: Int { written.bests.get(year)?.rules == @bests.get(year)?.rules })
+      and every year, best in written.bests { best.bone == @figures.get(year) }
+  }
+
+  var written = Written { bests: Map() }
+  for year, score in @bests {
+    invariant every other: Int {
+      written.bests.get(other)?.rules
+        == if _rest.has(other) { none } else { @bests.get(other)?.rules }
+    }
+
+    invariant every other, best in written.bests { best.bone == @figures.get(other) }
+
+    rules = score.rules else continue
+    written.bests[year] = WrittenBest { bone: @figures.get(year), rules }
+  }
+
+  json.encode(written)
+}
+
+data Unread is Json { bests: List<json.RawJson> = [] }
+
+// Each record is read by itself, so that a damaged one hides no other. It's read as a Records,
+// which is the type that saved/ checks, and which passes over a figure of any kind.
+pub fn Records.read(text: Str) -> Records? {
+  saved = try json.try_decode<Unread>(text)
+  var records = Records()
+  for entry in saved.bests {
+    alone = json.try_decode<Records>(`{"bests":[` + entry.text() + "]}") else continue
+    for year, score in alone.bests { records.bests[year] = score }
+    if json.try_decode<(Int, WrittenBest)>(entry.text()) is some((year, best)) {
+      if best.bone is some(bone) { records.figures[year] = bone }
+    }
+  }
+
+  records
 }

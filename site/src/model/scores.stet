@@ -17,7 +17,7 @@ pub type Score { pub readonly rules: Text? = none, pub readonly mark: Int? = non
     if old @mark is some(earlier) { @mark is some(mark) and mark <= earlier }
   }
 
-// An earlier page saved an autumn's record with its bone.
+// An autumn's record is saved with its bone, which ./records reads and writes.
 pub Score is Json { removed = ["bone"] }
 
 pub fn Score.new() -> Score { Score {} }
